@@ -1,0 +1,14 @@
+# Notes
+
+## Open questions about the spec
+- **Does any tie stop a list from being called complete?** We read "may hide further equilibria" as "unless they have been ruled out". The search settles it, so a table whose ties hide nothing still gets a complete list.
+- **Is a choice "outclassed" if only a mixture of others beats it?** We say no: one other choice has to pay strictly more against everything the opponent has left. This changes what is reported as removed, and never the equilibria.
+- **Is a "proposed mixture" one player's, or one for each player?** Both can be measured. For a pair, the measure is what each player would gain by switching. For one mixture, it's how far its worst case falls below the best worst case that any mixture has.
+
+## Rules that must always hold
+1. A mixture's probabilities are never negative, and add up to exactly one.
+2. In an equilibrium that I'm given, neither player gains by switching to any single choice, even one that was removed.
+3. If the list is called complete, the game has no other equilibrium.
+4. A choice is removed only if it's always worse than another, so removing it never loses an equilibrium.
+5. Every payoff, and every measure of how much a mixture could be exploited, is exact. Nothing is rounded, and nothing overflows.
+6. Every game gets at least one equilibrium, and none is listed twice.
