@@ -4,5 +4,8 @@
 pub module
 
 import ./src/fraction
+import ./src/mixture
 
 pub type Fraction = fraction.Fraction
+pub type Mixture = mixture.Mixture
+pub type MixtureError = mixture.MixtureError

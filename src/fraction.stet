@@ -112,6 +112,27 @@ pub fn Fraction.div(self, divisor: Fraction) -> Fraction? {
   Fraction.of_big(@numerator.mul(divisor.denominator), @denominator.mul(divisor.numerator))
 }
 
+// Returns the least number that all of the denominators divide.
+pub fn common_denominator(fractions: [Fraction]) -> Integer {
+  claim result.value() > 0
+
+  var common = Integer.from_int(1)
+  for fraction in fractions {
+    invariant common.value() > 0
+
+    common = common.mul(divide_exactly(fraction.denominator, gcd(common, fraction.denominator)))
+  }
+
+  common
+}
+
+// Returns the numerator that a fraction has when it's written over a multiple of its denominator.
+pub fn numerator_over(fraction: Fraction, denominator: Integer) -> Integer {
+  claim fraction.top() * denominator.value() == result.value() * fraction.bottom()
+
+  divide_exactly(fraction.numerator.mul(denominator), fraction.denominator)
+}
+
 // Returns the greatest common divisor, which is 0 only if both numbers are.
 pub fn gcd(a: Integer, b: Integer) -> Integer {
   claim result.value() >= 0
