@@ -3,8 +3,9 @@
 
 pub module
 
+import ./src/assessment { check_size, is_exact, is_stable, outlook }
 import ./src/fraction
-import ./src/game
+import ./src/game { payoffs_of }
 import ./src/mixture
 
 pub type Fraction = fraction.Fraction
@@ -13,3 +14,24 @@ pub type MixtureError = mixture.MixtureError
 pub type Player = game.Player
 pub type Game = game.Game
 pub type GameError = game.GameError
+pub type Assessment = assessment.Assessment
+pub type Outlook = assessment.Outlook
+pub type WrongSize = assessment.WrongSize
+
+// Measures how much each player could exploit the other's mixture.
+pub fn assess(game: Game, row: Mixture, column: Mixture) -> Assessment fails WrongSize {
+  claim succeeds == (row.size() == game.rows.size and column.size() == game.columns.size)
+  claim if succeeds {
+    is_exact(result.row, payoffs_of(game, :row), row, column)
+      and is_exact(result.column, payoffs_of(game, :column), column, row)
+  }
+
+  claim if succeeds { result.is_equilibrium() == is_stable(game, row, column) }
+
+  check_size(game, :row, row)
+  check_size(game, :column, column)
+  Assessment {
+    row: outlook(payoffs_of(game, :row), row, column),
+    column: outlook(payoffs_of(game, :column), column, row),
+  }
+}

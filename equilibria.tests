@@ -1,0 +1,44 @@
+import ./src/examples { battle_of_the_sexes, game_of, mix, rock_paper_scissors }
+
+test "too much rock is exploited by paper" {
+  assessment = assess(rock_paper_scissors(), mix("1/2 1/4 1/4"), Mixture.even(3))
+  expect assessment.row == Outlook { payoff: Fraction(0), best_reply: 0, gain: Fraction(0) }
+  expect assessment.column == Outlook { payoff: Fraction(0), best_reply: 1, gain: Fraction(1, 4) }
+  expect not assessment.is_equilibrium()
+}
+
+test "exploitability adds up both players' gains" {
+  assessment = assess(battle_of_the_sexes(), mix("1/2 1/2"), mix("1/4 3/4"))
+  expect assessment.row == Outlook { payoff: Fraction(9, 8), best_reply: 1, gain: Fraction(3, 8) }
+  expect assessment.column
+    == Outlook { payoff: Fraction(11, 8), best_reply: 1, gain: Fraction(1, 8) }
+  expect assessment.exploitability() == Fraction(1, 2)
+}
+
+test "an equilibrium can't be exploited" {
+  assessment = assess(battle_of_the_sexes(), mix("3/5 2/5"), mix("2/5 3/5"))
+  expect assessment.is_equilibrium() and assessment.exploitability() == Fraction(0)
+}
+
+test "a gain can be larger than any Int" {
+  game = game_of([[(Int.min_value(), 0)], [(Int.max_value(), 0)]])
+  expect "{assess(game, mix("1 0"), mix("1")).row.gain}" == "18446744073709551615"
+}
+
+test "a mixture for some other game is refused" {
+  game = game_of([[(0, 0), (0, 0)]])
+  expect assess(game, mix("1/2 1/2"), mix("1")) fails WrongSize {
+    player: :row,
+    choices: 1,
+    probabilities: 2,
+  }
+
+  expect assess(game, mix("1"), mix("1")) fails WrongSize {
+    player: :column,
+    choices: 2,
+    probabilities: 1,
+  }
+}
+
+expect "{WrongSize { player: :row, choices: 1, probabilities: 2 }}"
+  == "the row player has 1 choice, but the mixture has 2 probabilities"
