@@ -42,3 +42,19 @@ test "a mixture for some other game is refused" {
 
 expect "{WrongSize { player: :row, choices: 1, probabilities: 2 }}"
   == "the row player has 1 choice, but the mixture has 2 probabilities"
+
+test "one mixture's exposure is measured against the safest mixture" {
+  game = game_of([[(3, -3), (-1, 1)], [(-2, 2), (1, -1)]])
+  row = exposure_of(game, :row, mix("1/2 1/2"))
+  expect row == Exposure { worst_reply: 1, worst_payoff: Fraction(0), safe_payoff: Fraction(1, 7) }
+  column = exposure_of(game, :column, mix("1/2 1/2"))
+  expect column
+    == Exposure { worst_reply: 0, worst_payoff: Fraction(-1), safe_payoff: Fraction(-1, 7) }
+  expect column.exploitability() == Fraction(6, 7)
+  expect exposure_of(game, :row, mix("3/7 4/7")).exploitability() == Fraction(0)
+  expect exposure_of(game, :column, mix("1")) fails WrongSize { player: :column, .. }
+}
+
+test "where interests aren't opposed, an equilibrium's mixture may not be the safest" {
+  expect exposure_of(battle_of_the_sexes(), :row, mix("3/5 2/5")).exploitability() == Fraction(2, 5)
+}

@@ -1,0 +1,120 @@
+// The simplex method, in whole numbers, over the region where every weight is at least 0 and
+// `line · weights` is at most 1 for each of some lines of positive numbers.
+//
+// If the lines are one player's payoffs, a point of the region is one of the opponent's mixtures,
+// scaled. A line is *tight*, which means that it reaches 1, only if it's a best reply to that
+// mixture.
+import big { Integer }
+import ./fraction { Fraction, divide_exactly }
+
+// One corner of the region. The variables are numbered with the weights first, and then each line's
+// slack, which is how far it is below 1. The `nonbasic` ones are 0 at this corner, and equation i
+// is
+//
+//     divisor * basic[i] + the sum of equations[i][j] * nonbasic[j] = the last of equations[i]
+//
+// The last equation has the goal in place of a basic variable.
+pub type Tableau {
+  equations: List<List<Integer>>,
+  divisor: Integer,
+  basic: List<Int>,
+  nonbasic: List<Int>,
+}
+
+// Starts where every weight is 0. The goal is `goal · weights`.
+pub fn Tableau.new(lines: [List<Integer>], goal: [Integer]) -> Tableau {
+  require lines.size > 0
+  require lines.all(line => line.size == goal.size and line.all(amount => amount.sign() > 0))
+
+  var equations = lines.map(line => line + [Integer.from_int(1)])
+  equations.push(goal.map(amount => amount.neg()) + [Integer.from_int(0)])
+  Tableau {
+    equations,
+    divisor: Integer.from_int(1),
+    basic: List.filled_by(lines.size, line => goal.size + line),
+    nonbasic: List.filled_by(goal.size, weight => weight),
+  }
+}
+
+// Moves to a corner where the goal is largest, and returns the goal's value there.
+pub fn Tableau.maximize(edit self) -> Fraction {
+  while @steepest_column() is some(column) { @pivot(@limiting_row(column), column) }
+  Fraction.of_big(@goal()[@nonbasic.size], @divisor)
+}
+
+fn Tableau.goal(self) -> [Integer] { @equations[@basic.size] }
+
+// Returns the column whose variable raises the goal fastest, or none if no column's does.
+fn Tableau.steepest_column(self) -> Int? {
+  goal = @goal()
+  var steepest = 0
+  for column in 1..@nonbasic.size {
+    if goal[column].compare(goal[steepest]) < 0 { steepest = column }
+  }
+
+  if goal[steepest].negative { steepest } else { none }
+}
+
+// Returns the row whose variable reaches 0 first, as the column's variable grows.
+fn Tableau.limiting_row(self, column: Int) -> Int {
+  var limiting: Int? = none
+  for row in 0..@basic.size {
+    if @equations[row][column].sign() <= 0 { continue }
+    if limiting is some(other) and not @limits_sooner(row, other, column) { continue }
+    limiting = row
+  }
+
+  limiting else panic("the region is bounded, since the lines are positive")
+}
+
+// A tie is broken as if each line's limit were raised by a tiny amount, which is far smaller for
+// each line than for the one before (the lexicographic rule). Without that, ties in the payoffs
+// could send a search round in circles.
+fn Tableau.limits_sooner(self, row: Int, other: Int, column: Int) -> Bool {
+  first_slack = @nonbasic.size
+  var order = @compare_ratios(row, other, @nonbasic.size, column)
+  if order != 0 { return order < 0 }
+
+  // The lowest slack in which the rows differ decides. A basic one appears only in its own row.
+  var lowest = Int.max_value()
+  for (variable, its_order) in [(@basic[row], 1), (@basic[other], -1)] {
+    if first_slack <= variable < lowest { (lowest, order) = (variable, its_order) }
+  }
+
+  for at, variable in @nonbasic {
+    if not (first_slack <= variable < lowest) { continue }
+    its_order = @compare_ratios(row, other, at, column)
+    if its_order != 0 { (lowest, order) = (variable, its_order) }
+  }
+
+  order < 0
+}
+
+// Compares two rows by the ratio of their entries in two columns. Both are positive in `below`.
+fn Tableau.compare_ratios(self, row: Int, other: Int, above: Int, below: Int) -> Int {
+  first = @equations[row]
+  second = @equations[other]
+  first[above].mul(second[below]).compare(second[above].mul(first[below]))
+}
+
+// Moves along an edge, by exchanging the row's variable with the column's. Every entry stays a
+// determinant of the original numbers, so the division is exact and they stay small (Bareiss).
+fn Tableau.pivot(edit self, row: Int, column: Int) {
+  pivot_equation = copy @equations[row]
+  pivot = pivot_equation[column]
+  for other in 0..@equations.size {
+    if other == row { continue }
+    edit equation = @equations[other]
+    factor = copy equation[column]
+    for at, entry in pivot_equation {
+      equation[at] = if at == column {
+        factor.neg()
+      } else {
+        divide_exactly(equation[at].mul(pivot).sub(factor.mul(entry)), @divisor)
+      }
+    }
+  }
+
+  @equations[row][column] = replace(edit @divisor, pivot)
+  swap(edit @basic[row], edit @nonbasic[column])
+}
