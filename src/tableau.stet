@@ -7,6 +7,8 @@
 import big { Integer }
 import ./fraction { Fraction, divide_exactly }
 
+part corners
+
 // One corner of the region. The variables are numbered with the weights first, and then each line's
 // slack, which is how far it is below 1. The `nonbasic` ones are 0 at this corner, and equation i
 // is
@@ -72,7 +74,7 @@ fn Tableau.limiting_row(self, column: Int) -> Int {
 // could send a search round in circles.
 fn Tableau.limits_sooner(self, row: Int, other: Int, column: Int) -> Bool {
   first_slack = @nonbasic.size
-  var order = @compare_ratios(row, other, @nonbasic.size, column)
+  var order = @determinant_sign(row, other, @nonbasic.size, column)
   if order != 0 { return order < 0 }
 
   // The lowest slack in which the rows differ decides. A basic one appears only in its own row.
@@ -83,15 +85,16 @@ fn Tableau.limits_sooner(self, row: Int, other: Int, column: Int) -> Bool {
 
   for at, variable in @nonbasic {
     if not (first_slack <= variable < lowest) { continue }
-    its_order = @compare_ratios(row, other, at, column)
+    its_order = @determinant_sign(row, other, at, column)
     if its_order != 0 { (lowest, order) = (variable, its_order) }
   }
 
   order < 0
 }
 
-// Compares two rows by the ratio of their entries in two columns. Both are positive in `below`.
-fn Tableau.compare_ratios(self, row: Int, other: Int, above: Int, below: Int) -> Int {
+// Returns the sign of the determinant that two rows and two columns make. If both rows are positive
+// in the column `below`, that's how their ratios of `above` to `below` compare.
+fn Tableau.determinant_sign(self, row: Int, other: Int, above: Int, below: Int) -> Int {
   first = @equations[row]
   second = @equations[other]
   first[above].mul(second[below]).compare(second[above].mul(first[below]))

@@ -1,3 +1,5 @@
+import ./mixture { in_proportion }
+
 fn integers(numbers: [Int]) -> List<Integer> { numbers.map(number => Integer.from_int(number)) }
 
 fn tableau_of(lines: [List<Int>], goal: [Int]) -> Tableau {
@@ -15,4 +17,35 @@ expect maximum([[3, 1], [1, 2]], [-1, 0]) == Fraction(0)
 
 test "lines that meet at one corner don't stop the climb" {
   expect maximum([[3, 1], [2, 2], [1, 3], [2, 2], [3, 1]], [1, 1]) == Fraction(1, 2)
+}
+
+// Each corner is shown as its weights' shares, and then its tight lines.
+fn best_corners(lines: [List<Int>], goal: [Int]) -> List<Text> {
+  shown = tableau_of(lines, goal).best_corners().map(corner => {
+    if corner.tight_lines.is_empty() { return "origin" }
+    "{in_proportion(corner.weights)} {corner.tight_lines}"
+  })
+
+  shown.sorted()
+}
+
+test "with no goal, every corner is visited" {
+  expect best_corners([[3, 1], [1, 2]], [0, 0])
+    == ["[0, 1] [1]", "[1, 0] [0]", "[1/3, 2/3] [0, 1]", "origin"]
+}
+
+test "a corner where extra lines meet is visited once, and names them all" {
+  expect best_corners([[2, 2], [3, 1], [1, 3], [3, 1]], [0, 0])
+    == ["[0, 1] [2]", "[1, 0] [1, 3]", "[1/2, 1/2] [0, 1, 2, 3]", "origin"]
+}
+
+test "a goal keeps the search to the corners where it's largest" {
+  expect best_corners([[3, 1], [1, 2]], [1, 1]) == ["[1/3, 2/3] [0, 1]"]
+  expect best_corners([[3, 1], [1, 2]], [3, 1]) == ["[1, 0] [0]", "[1/3, 2/3] [0, 1]"]
+}
+
+test "a region that's shaped like a cube has all of a cube's corners" {
+  lines = List.filled_by(8, i => List.filled_by(8, j => 1 + Int(i == j)))
+  corners = best_corners(lines, List.filled(8, 0))
+  expect corners.size == 256 and Set.of(corners).size == 256
 }
