@@ -4,10 +4,13 @@
 pub module
 
 import ./src/assessment { check_size, is_exact, is_stable, outlook }
+import ./src/dominance { is_unused, reduce }
 import ./src/exposure { is_worst_case, measure }
 import ./src/fraction
 import ./src/game { payoffs_of }
 import ./src/mixture
+import ./src/search { extreme_equilibria }
+import ./src/solution { classify, confirm, is_right, share_a_mixture }
 
 pub type Fraction = fraction.Fraction
 pub type Mixture = mixture.Mixture
@@ -15,10 +18,40 @@ pub type MixtureError = mixture.MixtureError
 pub type Player = game.Player
 pub type Game = game.Game
 pub type GameError = game.GameError
+pub type Solution = solution.Solution
+pub type Equilibria = solution.Equilibria
+pub type Equilibrium = solution.Equilibrium
+pub type Removal = dominance.Removal
 pub type Assessment = assessment.Assessment
 pub type Outlook = assessment.Outlook
 pub type Exposure = exposure.Exposure
 pub type WrongSize = assessment.WrongSize
+
+// Removes the outclassed choices, and finds the equilibria. Those that use the fewest choices come
+// first. The time grows exponentially with the number of choices that are left.
+pub fn solve(game: Game) -> Solution {
+  claim every found in result.equilibria.listed() { is_right(found, game) }
+  claim (result.equilibria is :incomplete(_)) == share_a_mixture(result.equilibria.listed())
+
+  // No equilibrium, listed or not, uses a choice that was removed.
+  claim every row: Mixture {
+    every column: Mixture {
+      if is_stable(game, row, column) {
+        every removal in result.removed { is_unused(removal, row, column) }
+      }
+    }
+  }
+
+  reduction = reduce(game)
+  var pairs = extreme_equilibria(game, reduction)
+  pairs.sort_by(((row, column)) => {
+    (rows, columns) = (row.choices_in_use(), column.choices_in_use())
+    (rows.size + columns.size, rows, columns)
+  })
+
+  extremes = pairs.map(((row, column)) => confirm(game, row, column))
+  Solution { equilibria: classify(extremes), removed: reduction.removed }
+}
 
 // Measures how much each player could exploit the other's mixture.
 pub fn assess(game: Game, row: Mixture, column: Mixture) -> Assessment fails WrongSize {

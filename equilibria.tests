@@ -58,3 +58,57 @@ test "one mixture's exposure is measured against the safest mixture" {
 test "where interests aren't opposed, an equilibrium's mixture may not be the safest" {
   expect exposure_of(battle_of_the_sexes(), :row, mix("3/5 2/5")).exploitability() == Fraction(2, 5)
 }
+
+// Shows each equilibrium as its two mixtures and its two payoffs.
+fn solved(game: Game) -> List<Text> {
+  equilibria = solve(game).equilibria
+  lines = equilibria.listed()
+    .map(found => "{found.row} {found.column} {found.row_payoff} {found.column_payoff}")
+  lines + [if equilibria is :complete(_) { "complete" } else { "incomplete" }]
+}
+
+expect solved(game_of([[(5, -7)]])) == ["[1] [1] 5 -7", "complete"]
+expect solved(rock_paper_scissors()) == ["[1/3, 1/3, 1/3] [1/3, 1/3, 1/3] 0 0", "complete"]
+
+test "pure equilibria come before mixed ones" {
+  expect solved(battle_of_the_sexes())
+    == ["[1, 0] [1, 0] 3 2", "[0, 1] [0, 1] 2 3", "[3/5, 2/5] [2/5, 3/5] 6/5 6/5", "complete"]
+}
+
+test "the prisoner's dilemma is settled by removing choices" {
+  game = game_of([[(-1, -1), (-3, 0)], [(0, -3), (-2, -2)]])
+  expect solved(game) == ["[0, 1] [0, 1] -2 -2", "complete"]
+  expect solve(game).removed == [
+    Removal { player: :row, choice: 0, outclassed_by: 1 },
+    Removal { player: :column, choice: 0, outclassed_by: 1 },
+  ]
+}
+
+// This game and the next are from von Stengel's chapter in "Algorithmic Game Theory".
+test "the players may have different numbers of choices" {
+  expect solved(game_of([[(3, 3), (3, 2)], [(2, 2), (5, 6)], [(0, 3), (6, 1)]])) == [
+    "[1, 0, 0] [1, 0] 3 3",
+    "[4/5, 1/5, 0] [2/3, 1/3] 3 14/5",
+    "[0, 1/3, 2/3] [1/3, 2/3] 4 8/3",
+    "complete",
+  ]
+}
+
+test "a tie that hides a range of equilibria gives its ends, and an incomplete list" {
+  expect solved(game_of([[(3, 3), (3, 3)], [(2, 2), (5, 6)], [(0, 3), (6, 1)]])) == [
+    "[1, 0, 0] [1, 0] 3 3",
+    "[1, 0, 0] [2/3, 1/3] 3 3",
+    "[0, 1/3, 2/3] [1/3, 2/3] 4 8/3",
+    "incomplete",
+  ]
+}
+
+test "a player who is indifferent makes the list incomplete" {
+  expect solved(game_of([[(1, 0)], [(1, 5)]])) == ["[1, 0] [1] 1 0", "[0, 1] [1] 1 5", "incomplete"]
+  expect solved(game_of([[(0, 1), (5, 1)]])) == ["[1] [1, 0] 0 1", "[1] [0, 1] 5 1", "incomplete"]
+}
+
+test "a tie that hides nothing leaves the list complete" {
+  expect solved(game_of([[(1, 1), (0, 0)], [(0, 0), (0, 0)]]))
+    == ["[1, 0] [1, 0] 1 1", "[0, 1] [0, 1] 0 0", "complete"]
+}

@@ -137,3 +137,10 @@ pub spec fn are_gone(removed: [Removal], rows: [Bool], columns: [Bool]) -> Bool 
     }
   }
 }
+
+pub spec fn is_unused(removal: Removal, row: Mixture, column: Mixture) -> Bool {
+  match removal.player {
+    :row => value_at(row.weights, removal.choice) == 0
+    :column => value_at(column.weights, removal.choice) == 0
+  }
+}
