@@ -6,7 +6,7 @@
 part of tableau
 
 pub data Corner {
-  weights: List<Integer>,  // These are in proportion to the corner's coordinates.
+  weights: List<Whole>,    // These are in proportion to the corner's coordinates.
   tight_lines: List<Int>,  // These are in order.
 }
 
@@ -58,7 +58,7 @@ pub Corners is Iterator {
 // Returns the neighbor along a column's edge, if its downhill step leads back here. That step
 // raises the lowest-numbered variable that would reduce the height.
 fn Tableau.child(self, column: Int, free_columns: [Int]) -> Tableau? {
-  if not @goal()[column].negative { return none }
+  if @goal()[column].sign() >= 0 { return none }
   row = @limiting_row(column)
   for other in free_columns {
     if other == column or @nonbasic[other] > @basic[row] { continue }
@@ -73,7 +73,7 @@ fn Tableau.child(self, column: Int, free_columns: [Int]) -> Tableau? {
 }
 
 // Returns a basic variable's value, times the divisor.
-fn Tableau.value(self, row: Int) -> read Integer { @equations[row][@nonbasic.size] }
+fn Tableau.value(self, row: Int) -> read Whole { @equations[row][@nonbasic.size] }
 
 fn Tableau.is_tied(self) -> Bool {
   any row in 0..@basic.size { @value(row).is_zero() }
@@ -91,7 +91,7 @@ fn Tableau.positive_variables(self) -> List<Int> {
 
 fn Tableau.corner(self) -> Corner {
   first_slack = @nonbasic.size
-  var weights = List.filled(first_slack, Integer.from_int(0))
+  var weights = List.filled(first_slack, Whole.small(0))
   var tight_lines =
     @nonbasic.filter(variable => variable >= first_slack).map(slack => slack - first_slack)
   for row, variable in @basic {

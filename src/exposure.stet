@@ -5,6 +5,7 @@ import ./fraction { Fraction }
 import ./mixture { Mixture }
 import ./payoffs { Payoffs, value_at, weigh, weighted_sum }
 import ./tableau { Tableau }
+import ./whole { Whole }
 
 // How a player's mixture stands against an opponent who wants that player to get the least. In a
 // zero-sum game that's what any opponent wants, and the safe payoff is the value of the game.
@@ -48,8 +49,8 @@ fn earned_against(payoffs: Payoffs, own: Mixture, reply: Int) -> Integer {
 // weights have the largest sum, which is 1 / v.
 fn safe_payoff(payoffs: Payoffs) -> Fraction {
   lift = payoffs.lift()
-  lines = payoffs.amounts.map(line => line.map(amount => amount.add(lift)))
-  var tableau = Tableau(lines, List.filled(payoffs.opponent_size, Integer.from_int(1)))
+  lines = payoffs.amounts.map(line => line.map(amount => Whole(amount.add(lift))))
+  var tableau = Tableau(lines, List.filled(payoffs.opponent_size, Whole.small(1)))
   sum = tableau.maximize()
   Fraction.of_big(sum.denominator.sub(lift.mul(sum.numerator)), sum.numerator.mul(payoffs.scale))
 }

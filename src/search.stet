@@ -13,12 +13,13 @@ import ./game { Game, payoffs_of }
 import ./mixture { Mixture, in_proportion }
 import ./payoffs { Payoffs }
 import ./tableau { Corner, Tableau }
+import ./whole { Whole }
 
 // One player's part of the game, once the outclassed choices are gone.
 type Side {
   size: Size,  // This counts the removed choices too.
   kept: List<Int>,
-  lines: List<List<Integer>>,  // These are the kept choices' payoffs, made positive.
+  lines: List<List<Whole>>,  // These are the kept choices' payoffs, made positive.
 }
 
 // Returns the row player's and the column player's mixture in each extreme equilibrium.
@@ -38,7 +39,7 @@ pub fn extreme_equilibria(game: Game, reduction: Reduction) -> List<(Mixture, Mi
 
 fn search(leader: Side, follower: Side) -> List<(Mixture, Mixture)> {
   var found = List<(Mixture, Mixture)>()
-  no_goal = List.filled(leader.kept.size, Integer.from_int(0))
+  no_goal = List.filled(leader.kept.size, Whole.small(0))
   for corner in Tableau(follower.lines, no_goal).best_corners() {
     in_use = positions(corner.weights, weight => not weight.is_zero())
     if in_use.is_empty() { continue }
@@ -60,10 +61,14 @@ fn search(leader: Side, follower: Side) -> List<(Mixture, Mixture)> {
 // Returns the extreme mixtures of `replies` to which each of the leader's choices in use is a best
 // reply. No line is ever above 1, so theirs are all tight just where they add up to their count.
 fn answers(leader: Side, in_use: [Int], replies: [Int]) -> List<Corner> {
-  var goal = List.filled(replies.size, Integer.from_int(0))
+  var goal = List.filled(replies.size, Whole.small(0))
   for choice in in_use {
     for at, reply in replies { goal[at] = goal[at].add(leader.lines[choice][reply]) }
   }
+
+  // Most sets of choices fail even without the leader's other lines, which is quicker to find out.
+  var trial = Tableau(in_use.map(choice => pick(leader.lines[choice], replies)), goal)
+  if trial.maximize() != Fraction(in_use.size) { return [] }
 
   var tableau = Tableau(leader.lines.map(line => pick(line, replies)), goal)
   if tableau.maximize() != Fraction(in_use.size) { return [] }
@@ -72,14 +77,14 @@ fn answers(leader: Side, in_use: [Int], replies: [Int]) -> List<Corner> {
 
 fn Side.new(payoffs: Payoffs, kept: [Int], opposing_kept: [Int]) -> Side {
   lift = payoffs.lift()
-  lines = kept.map(i => opposing_kept.map(j => payoffs.amounts[i][j].add(lift)))
+  lines = kept.map(i => opposing_kept.map(j => Whole(payoffs.amounts[i][j].add(lift))))
   Side { size: payoffs.size(), kept, lines }
 }
 
 // Returns the mixture of `size` choices in which these have these weights, and the rest have none.
-fn mixture_of(size: Size, choices: [Int], weights: [Integer]) -> Mixture {
+fn mixture_of(size: Size, choices: [Int], weights: [Whole]) -> Mixture {
   var amounts = List.filled(size, Integer.from_int(0))
-  for at, choice in choices { amounts[choice] = weights[at] }
+  for at, choice in choices { amounts[choice] = weights[at].to_integer() }
   in_proportion(amounts)
 }
 

@@ -4,35 +4,34 @@
 // If the lines are one player's payoffs, a point of the region is one of the opponent's mixtures,
 // scaled. A line is *tight*, which means that it reaches 1, only if it's a best reply to that
 // mixture.
-import big { Integer }
-import ./fraction { Fraction, divide_exactly }
+import ./fraction { Fraction }
+import ./whole { Whole, cross_over, cross_sign }
 
 part corners
 
 // One corner of the region. The variables are numbered with the weights first, and then each line's
-// slack, which is how far it is below 1. The `nonbasic` ones are 0 at this corner, and equation i
-// is
+// slack, which is how far it is below 1. The `nonbasic` ones are 0 at this corner. Equation i says:
 //
 //     divisor * basic[i] + the sum of equations[i][j] * nonbasic[j] = the last of equations[i]
 //
 // The last equation has the goal in place of a basic variable.
 pub type Tableau {
-  equations: List<List<Integer>>,
-  divisor: Integer,
+  equations: List<List<Whole>>,
+  divisor: Whole,
   basic: List<Int>,
   nonbasic: List<Int>,
 }
 
 // Starts where every weight is 0. The goal is `goal · weights`.
-pub fn Tableau.new(lines: [List<Integer>], goal: [Integer]) -> Tableau {
+pub fn Tableau.new(lines: [List<Whole>], goal: [Whole]) -> Tableau {
   require lines.size > 0
   require lines.all(line => line.size == goal.size and line.all(amount => amount.sign() > 0))
 
-  var equations = lines.map(line => line + [Integer.from_int(1)])
-  equations.push(goal.map(amount => amount.neg()) + [Integer.from_int(0)])
+  var equations = lines.map(line => line + [Whole.small(1)])
+  equations.push(goal.map(amount => amount.neg()) + [Whole.small(0)])
   Tableau {
     equations,
-    divisor: Integer.from_int(1),
+    divisor: :small(1),
     basic: List.filled_by(lines.size, line => goal.size + line),
     nonbasic: List.filled_by(goal.size, weight => weight),
   }
@@ -41,20 +40,20 @@ pub fn Tableau.new(lines: [List<Integer>], goal: [Integer]) -> Tableau {
 // Moves to a corner where the goal is largest, and returns the goal's value there.
 pub fn Tableau.maximize(edit self) -> Fraction {
   while @steepest_column() is some(column) { @pivot(@limiting_row(column), column) }
-  Fraction.of_big(@goal()[@nonbasic.size], @divisor)
+  Fraction.of_big(@goal()[@nonbasic.size].to_integer(), @divisor.to_integer())
 }
 
-fn Tableau.goal(self) -> [Integer] { @equations[@basic.size] }
+fn Tableau.goal(self) -> [Whole] { @equations[@basic.size] }
 
 // Returns the column whose variable raises the goal fastest, or none if no column's does.
 fn Tableau.steepest_column(self) -> Int? {
   goal = @goal()
   var steepest = 0
   for column in 1..@nonbasic.size {
-    if goal[column].compare(goal[steepest]) < 0 { steepest = column }
+    if goal[column].is_below(goal[steepest]) { steepest = column }
   }
 
-  if goal[steepest].negative { steepest } else { none }
+  if goal[steepest].sign() < 0 { steepest } else { none }
 }
 
 // Returns the row whose variable reaches 0 first, as the column's variable grows.
@@ -97,7 +96,7 @@ fn Tableau.limits_sooner(self, row: Int, other: Int, column: Int) -> Bool {
 fn Tableau.determinant_sign(self, row: Int, other: Int, above: Int, below: Int) -> Int {
   first = @equations[row]
   second = @equations[other]
-  first[above].mul(second[below]).compare(second[above].mul(first[below]))
+  cross_sign(first[above], second[below], second[above], first[below])
 }
 
 // Moves along an edge, by exchanging the row's variable with the column's. Every entry stays a
@@ -113,7 +112,7 @@ fn Tableau.pivot(edit self, row: Int, column: Int) {
       equation[at] = if at == column {
         factor.neg()
       } else {
-        divide_exactly(equation[at].mul(pivot).sub(factor.mul(entry)), @divisor)
+        cross_over(equation[at], pivot, factor, entry, @divisor)
       }
     }
   }

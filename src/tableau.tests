@@ -1,9 +1,9 @@
 import ./mixture { in_proportion }
 
-fn integers(numbers: [Int]) -> List<Integer> { numbers.map(number => Integer.from_int(number)) }
+fn wholes(numbers: [Int]) -> List<Whole> { numbers.map(number => Whole.small(number)) }
 
 fn tableau_of(lines: [List<Int>], goal: [Int]) -> Tableau {
-  Tableau(lines.map(line => integers(line)), integers(goal))
+  Tableau(lines.map(line => wholes(line)), wholes(goal))
 }
 
 fn maximum(lines: [List<Int>], goal: [Int]) -> Fraction {
@@ -23,7 +23,7 @@ test "lines that meet at one corner don't stop the climb" {
 fn best_corners(lines: [List<Int>], goal: [Int]) -> List<Text> {
   shown = tableau_of(lines, goal).best_corners().map(corner => {
     if corner.tight_lines.is_empty() { return "origin" }
-    "{in_proportion(corner.weights)} {corner.tight_lines}"
+    "{in_proportion(corner.weights.map(weight => weight.to_integer()))} {corner.tight_lines}"
   })
 
   shown.sorted()
