@@ -61,6 +61,7 @@ pub fn assess(game: Game, row: Mixture, column: Mixture) -> Assessment fails Wro
       and is_exact(result.column, payoffs_of(game, :column), column, row)
   }
 
+  claim if succeeds { result.row.gain.top() >= 0 and result.column.gain.top() >= 0 }
   claim if succeeds { result.is_equilibrium() == is_stable(game, row, column) }
 
   check_size(game, :row, row)

@@ -28,7 +28,11 @@ pub WrongSize is Shown {
 pub fn Assessment.is_equilibrium(self) -> Bool { @row.gain.is_zero() and @column.gain.is_zero() }
 
 // Returns the sum of what each player could gain by switching alone, which is also called NashConv.
-pub fn Assessment.exploitability(self) -> Fraction { @row.gain.add(@column.gain) }
+pub fn Assessment.exploitability(self) -> Fraction {
+  claim result.is_sum(@row.gain, @column.gain)
+
+  @row.gain.add(@column.gain)
+}
 
 pub fn check_size(game: Game, player: Player, mixture: Mixture) fails WrongSize {
   choices = game.choices(player).size

@@ -16,7 +16,11 @@ pub data Exposure {
 }
 
 // Returns how much less the mixture guarantees than the safest one does.
-pub fn Exposure.exploitability(self) -> Fraction { @safe_payoff.sub(@worst_payoff) }
+pub fn Exposure.exploitability(self) -> Fraction {
+  claim result.is_difference(@safe_payoff, @worst_payoff)
+
+  @safe_payoff.sub(@worst_payoff)
+}
 
 pub fn measure(payoffs: Payoffs, own: Mixture) -> Exposure {
   require own.size() == payoffs.size()

@@ -17,6 +17,14 @@ pub spec fn Fraction.equals(self, top: Int, bottom: Int) -> Bool {
   bottom != 0 and @top() * bottom == top * @bottom()
 }
 
+pub spec fn Fraction.is_sum(self, a: Fraction, b: Fraction) -> Bool {
+  @equals(a.top() * b.bottom() + b.top() * a.bottom(), a.bottom() * b.bottom())
+}
+
+pub spec fn Fraction.is_difference(self, a: Fraction, b: Fraction) -> Bool {
+  @equals(a.top() * b.bottom() - b.top() * a.bottom(), a.bottom() * b.bottom())
+}
+
 // Returns numerator / denominator. The denominator mustn't be 0.
 pub fn Fraction.new(numerator: Int, denominator: Int = 1) -> Fraction {
   require denominator != 0
@@ -77,14 +85,14 @@ pub fn Fraction.compare(self, other: Fraction) -> Int {
 }
 
 pub fn Fraction.add(self, other: Fraction) -> Fraction {
-  claim result.equals(@top() * other.bottom() + other.top() * @bottom(), @bottom() * other.bottom())
+  claim result.is_sum(self, other)
 
   sum = @numerator.mul(other.denominator).add(other.numerator.mul(@denominator))
   Fraction.of_big(sum, @denominator.mul(other.denominator))
 }
 
 pub fn Fraction.sub(self, other: Fraction) -> Fraction {
-  claim result.equals(@top() * other.bottom() - other.top() * @bottom(), @bottom() * other.bottom())
+  claim result.is_difference(self, other)
 
   @add(other.neg())
 }
