@@ -6,13 +6,6 @@ import ./payoffs { Payoffs }
 // One player picks a row of the table, and the other picks a column.
 pub type Player = row | column
 
-pub fn Player.opponent(self) -> Player {
-  match self {
-    :row => :column
-    :column => :row
-  }
-}
-
 pub type Game {
   pub readonly rows: List<Text>,
   pub readonly columns: List<Text>,
