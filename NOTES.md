@@ -12,3 +12,12 @@
 4. A choice is removed only if it's always worse than another, so removing it never loses an equilibrium.
 5. Every payoff, and every measure of how much a mixture could be exploited, is exact. Nothing is rounded, and nothing overflows.
 6. Every game gets at least one equilibrium, and none is listed twice.
+
+## Other rules that a user would notice
+- Each player needs at least one choice, and no two of one player's choices may have the same name.
+- Equilibria that use fewer choices come first, and then those whose choices come earlier, the row player's before the column player's.
+- The players take turns to remove choices, starting with the row player. The choice that's named as better may itself be removed later.
+- If several replies are equally good, or equally harmful, the first is named.
+- A mixture with the wrong number of probabilities makes `assess` or `exposure_of` fail with `WrongSize`.
+- `Fraction.parse` takes no spaces or exponents, and a sign only at the start.
+- A zero denominator in `Fraction(…)`, a choice that doesn't exist, or another game's mixture in `describe` is the caller's bug, and panics.
