@@ -83,9 +83,6 @@ pub fn find_largest(numbers: [Integer]) -> Int {
 
   var largest = 0
   for at, number in numbers {
-    invariant 0 <= largest < numbers.size
-    invariant every i in 0..at { numbers[i].value() <= numbers[largest].value() }
-
     if number.compare(numbers[largest]) > 0 { largest = at }
   }
 

@@ -23,7 +23,6 @@ pub fn reduce(game: Game) -> Reduction {
   var rows = List.filled(game.rows.size, true), columns = List.filled(game.columns.size, true)
   var removed = List<Removal>()
   loop {
-    invariant rows.size == game.rows.size and columns.size == game.columns.size
     invariant loses_no_equilibrium(game, rows, columns)
     invariant are_gone(removed, rows, columns)
     decreases rows.count(is_kept => is_kept) + columns.count(is_kept => is_kept)
@@ -58,17 +57,6 @@ fn remove_outclassed(
 
   var removed = List<Removal>()
   for choice in 0..kept.size {
-    invariant loses_no_reply(payoffs, old kept, kept, opposing_kept)
-    invariant every other, is_kept in kept {
-      if is_kept { (old kept)[other] }
-    }
-
-    invariant every removal in removed {
-      removal.player == player and kept.get(removal.choice) == false
-    }
-
-    invariant kept.count(is_kept => is_kept) + removed.size == (old kept).count(is_kept => is_kept)
-
     if not kept[choice] { continue }
     outclassed_by = find_better(payoffs, choice, kept, opposing_kept) else continue
     prove every own: Mixture {

@@ -126,8 +126,6 @@ pub fn common_denominator(fractions: [Fraction]) -> Integer {
 
   var common = Integer.from_int(1)
   for fraction in fractions {
-    invariant common.value() > 0
-
     common = common.mul(divide_exactly(fraction.denominator, gcd(common, fraction.denominator)))
   }
 

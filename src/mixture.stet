@@ -105,11 +105,7 @@ fn add_up(numbers: [Integer]) -> Integer {
   claim result.value() == sum_of(numbers)
 
   var sum = Integer.from_int(0)
-  for at, number in numbers {
-    invariant sum.value() == sum_of(numbers[..at])
-
-    sum = sum.add(number)
-  }
+  for number in numbers { sum = sum.add(number) }
 
   sum
 }

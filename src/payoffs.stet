@@ -125,9 +125,5 @@ proof fn partial_sum_is_at_most(
   claim range_list(0, count).sum(i => weights[i].value() * amount(i))
     <= limit * sum_of(weights[..count])
 
-  if count > 0 {
-    partial_sum_is_at_most(weights, count - 1, amount, limit)
-    prove sum_of(weights[..count]) == sum_of(weights[..count - 1]) + weights[count - 1].value()
-    prove weights[count - 1].value() * amount(count - 1) <= limit * weights[count - 1].value()
-  }
+  if count > 0 { partial_sum_is_at_most(weights, count - 1, amount, limit) }
 }

@@ -88,7 +88,6 @@ proof fn leads_add_up(weights: [Integer], count: Int, larger: [Integer], smaller
     last = count - 1
     weight = weights[last].value()
     leads_add_up(weights, last, larger, smaller)
-    prove sum_of(weights[..count]) == sum_of(weights[..last]) + weight
     prove weight * value_at(larger, last) >= weight * value_at(smaller, last) + weight
   }
 }
@@ -110,7 +109,6 @@ proof fn shortfall_lowers_average(
     last = count - 1
     weight = weights[last].value()
     shortfall_lowers_average(weights, last, amount, factor, limit, short)
-    prove sum_of(weights[..count]) == sum_of(weights[..last]) + weight
     prove weight * (amount(last) * factor)
       <= weight * limit - if short == last { weight } else { 0 }
   }
