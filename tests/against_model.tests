@@ -42,7 +42,7 @@ fn numbered_sample(number: Int, base: Int, rows: Int, columns: Int) -> Sample {
   }
 }
 
-fn odds_of(mixture: Mixture) -> Odds {
+pub fn odds_of(mixture: Mixture) -> Odds {
   mixture.weights.map(weight => weight.to_int() else panic("these games are small"))
 }
 
@@ -152,4 +152,19 @@ test "a choice is removed when another beats it everywhere, and only then" (seed
 fn outclassed_pairs(lines: Lines, own: [Int], opposing: [Int]) -> List<(Int, Int)> {
   pairs = own.flat_map(worse => own.map(better => (worse, better)))
   pairs.filter(((worse, better)) => opposing.all(j => lines[worse][j] < lines[better][j]))
+}
+
+test "equilibria that use fewer choices come first, and then those with earlier choices" (
+  seed: Int,
+) {
+  keys = pairs_of(solve(random_sample(seed, 6).game()).equilibria.listed()).map(((row, column)) => {
+    (rows, columns) = (in_use(row), in_use(column))
+    (rows.size + columns.size, rows, columns)
+  })
+
+  expect keys == keys.sorted()
+}
+
+fn in_use(odds: Odds) -> List<Int> {
+  List.filled_by(odds.size, at => at).filter(at => odds[at] > 0)
 }

@@ -2,14 +2,14 @@
 import equilibria { Equilibrium, Fraction, Game, Mixture, solve }
 import random
 
-fn game_by(rows: Size, columns: Size, cell: fn(Int, Int) -> (Int, Int)) -> Game {
+pub fn game_by(rows: Size, columns: Size, cell: fn(Int, Int) -> (Int, Int)) -> Game {
   cells = List.filled_by(rows, i => List.filled_by(columns, j => cell(i, j)))
   Game.of_ints(names(rows), names(columns), cells) catch error { panic("{error}") }
 }
 
 fn names(count: Size) -> List<Text> { List.filled_by(count, at => "{at}") }
 
-fn complete_list(game: Game) -> List<Equilibrium> {
+pub fn complete_list(game: Game) -> List<Equilibrium> {
   :complete(list) = solve(game).equilibria else panic("the list should be complete")
   list
 }
