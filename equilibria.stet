@@ -10,7 +10,9 @@ import ./src/fraction
 import ./src/game { payoffs_of }
 import ./src/mixture
 import ./src/search { extreme_equilibria }
-import ./src/solution { classify, confirm, is_right, share_a_mixture }
+import ./src/solution {
+  classify, confirm, is_plausible, is_right, lists_one_twice, share_a_mixture,
+}
 
 pub type Fraction = fraction.Fraction
 pub type Mixture = mixture.Mixture
@@ -31,6 +33,7 @@ pub type WrongSize = assessment.WrongSize
 // first. The time grows exponentially with the number of choices that are left.
 pub fn solve(game: Game) -> Solution {
   claim every found in result.equilibria.listed() { is_right(found, game) }
+  claim result.equilibria.listed().size > 0 and not lists_one_twice(result.equilibria.listed())
   claim (result.equilibria is :incomplete(_)) == share_a_mixture(result.equilibria.listed())
 
   // No equilibrium, listed or not, uses a choice that was removed.
@@ -49,8 +52,9 @@ pub fn solve(game: Game) -> Solution {
     (rows.size + columns.size, rows, columns)
   })
 
-  extremes = pairs.map(((row, column)) => confirm(game, row, column))
-  Solution { equilibria: classify(extremes), removed: reduction.removed }
+  equilibria = classify(pairs.map(((row, column)) => confirm(game, row, column)))
+  if not is_plausible(game, equilibria) { panic("the search finds each extreme equilibrium once") }
+  Solution { equilibria, removed: reduction.removed }
 }
 
 // Measures how much each player could exploit the other's mixture.

@@ -1,9 +1,10 @@
-// The answer for a game, and the check that each equilibrium passes on its way into it.
-import ./assessment { is_stable, outlook }
+// The answer for a game, and the checks that the search's findings pass on their way into it.
+import ./assessment { find_largest, is_stable, outlook }
 import ./dominance { Removal }
 import ./fraction { Fraction }
 import ./game { Game, payoffs_of }
 import ./mixture { Mixture }
+import ./payoffs { Payoffs }
 
 // A pair of mixtures that neither player wants to leave, and what each receives on average.
 pub data Equilibrium {
@@ -62,20 +63,50 @@ pub fn classify(take extremes: List<Equilibrium>) -> Equilibria {
   }
 }
 
-fn has_repeat(mixtures: [Mixture]) -> Bool {
-  claim result == any i in 0..mixtures.size {
-    any j in 0..i { mixtures[i] == mixtures[j] }
+// Returns false for a list that can't be right, because the search lost or repeated something. A
+// list that passes may still lack some equilibria.
+pub fn is_plausible(game: Game, equilibria: Equilibria) -> Bool {
+  require equilibria.listed().all(found => {
+    found.row.size() == game.rows.size and found.column.size() == game.columns.size
+  })
+
+  claim if result {
+    equilibria.listed().size > 0 and not lists_one_twice(equilibria.listed())
   }
 
-  var seen = Set<Mixture>()
-  for at, mixture in mixtures {
-    invariant every other: Mixture { seen.has(other) == mixtures[..at].has(other) }
+  list = equilibria.listed()
+  if list.is_empty() or has_repeat(list.map(found => (found.row, found.column))) { return false }
+
+  // An isolated equilibrium that uses every best reply is regular (Jansen, 1981), and a game whose
+  // equilibria are all regular has an odd number of them.
+  equilibria is :incomplete(_) or list.size % 2 == 1 or list.any(found => {
+    leaves_out_a_best_reply(payoffs_of(game, :row), found.row, found.column)
+      or leaves_out_a_best_reply(payoffs_of(game, :column), found.column, found.row)
+  })
+}
+
+fn leaves_out_a_best_reply(payoffs: Payoffs, own: Mixture, opposing: Mixture) -> Bool {
+  require own.size() == payoffs.size(), opposing.size() == payoffs.opponent_size
+
+  earnings = payoffs.earnings(opposing)
+  best = earnings[find_largest(earnings)]
+  any choice in 0..earnings.size { own.weights[choice].is_zero() and earnings[choice] == best }
+}
+
+fn has_repeat<T: Key + Copy>(items: [T]) -> Bool {
+  claim result == any i in 0..items.size {
+    any j in 0..i { items[i] == items[j] }
+  }
+
+  var seen = Set<T>()
+  for at, item in items {
+    invariant every other: T { seen.has(other) == items[..at].has(other) }
     invariant every i in 0..at {
-      every j in 0..i { mixtures[i] != mixtures[j] }
+      every j in 0..i { items[i] != items[j] }
     }
 
-    if seen.has(mixture) { return true }
-    seen.add(mixture)
+    if seen.has(item) { return true }
+    seen.add(item)
   }
 
   false
@@ -92,6 +123,14 @@ pub spec fn share_a_mixture(list: [Equilibrium]) -> Bool {
   any i in 0..list.size {
     any j in 0..i {
       list[i].row == list[j].row or list[i].column == list[j].column
+    }
+  }
+}
+
+pub spec fn lists_one_twice(list: [Equilibrium]) -> Bool {
+  any i in 0..list.size {
+    any j in 0..i {
+      list[i].row == list[j].row and list[i].column == list[j].column
     }
   }
 }
