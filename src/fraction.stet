@@ -1,6 +1,7 @@
 // Exact fractions of any size.
 import big { Integer }
 import system
+import ./gcd { gcd }
 
 // A fraction in lowest terms, so `==` compares values.
 pub type Fraction { pub readonly numerator: Integer, pub readonly denominator: Integer }
@@ -137,13 +138,6 @@ pub fn numerator_over(fraction: Fraction, denominator: Integer) -> Integer {
   claim fraction.top() * denominator.value() == result.value() * fraction.bottom()
 
   divide_exactly(fraction.numerator.mul(denominator), fraction.denominator)
-}
-
-// Returns the greatest common divisor, which is 0 only if both numbers are.
-pub fn gcd(a: Integer, b: Integer) -> Integer {
-  claim result.value() >= 0
-
-  a.magnitude.gcd(b.magnitude).to_integer()
 }
 
 // Divides by a number that's known to be a factor.

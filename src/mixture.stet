@@ -1,6 +1,7 @@
 // A player's way of choosing at random.
 import big { Integer }
-import ./fraction { Fraction, common_denominator, divide_exactly, gcd, numerator_over }
+import ./fraction { Fraction, common_denominator, divide_exactly, numerator_over }
+import ./gcd { gcd }
 
 // A probability for each of a player's choices, in their order. Choice i is made with probability
 // weights[i] / total. The weights have no common factor, so `==` compares probabilities.
