@@ -1,13 +1,24 @@
 // Exact fractions of any size.
 import big { Integer }
 import system
-import ./gcd { gcd }
+import ./gcd { gcd, gcd_of, gcd_scales }
 
 // A fraction in lowest terms, so `==` compares values.
 pub type Fraction { pub readonly numerator: Integer, pub readonly denominator: Integer }
   claim @denominator.value() > 0
+  claim gcd_of(@numerator.value(), @denominator.value()) == 1
 
 pub Fraction is Equal
+
+pub proof fn Fraction.equals_by_value(self, other: Fraction) {
+  claim (self == other) == @equals(other.top(), other.bottom())
+
+  // Over the product of the denominators, each fraction reduces by the other's denominator.
+  gcd_scales(@top(), @bottom(), other.bottom())
+  gcd_scales(other.top(), other.bottom(), @bottom())
+  @numerator.equals_by_value(other.numerator)
+  @denominator.equals_by_value(other.denominator)
+}
 
 // The fraction's numerator and denominator, as numbers that a claim can use.
 pub spec fn Fraction.top(self) -> Int { @numerator.value() }
@@ -40,11 +51,13 @@ pub fn Fraction.of_big(numerator: Integer, denominator: Integer) -> Fraction {
   claim result.equals(numerator.value(), denominator.value())
 
   common = gcd(numerator, denominator)
+  spec factor = common.value()
   divisor = if denominator.negative { common.neg() } else { common }
-  Fraction {
-    numerator: divide_exactly(numerator, divisor),
-    denominator: divide_exactly(denominator, divisor),
-  }
+  top = divide_exactly(numerator, divisor)
+  bottom = divide_exactly(denominator, divisor)
+  proof gcd_scales(top.value(), bottom.value(), factor)
+  prove gcd_of(factor * top.value(), factor * bottom.value()) == factor
+  Fraction { numerator: top, denominator: bottom }
 }
 
 // Reads a whole number, a fraction or a decimal, such as "-3", "2/6" or "0.25". Returns none for

@@ -1,7 +1,9 @@
 // A player's way of choosing at random.
 import big { Integer }
 import ./fraction { Fraction, common_denominator, divide_exactly, numerator_over }
-import ./gcd { gcd }
+import ./gcd { gcd, gcd_of, gcd_scales }
+
+part proofs/mixture
 
 // A probability for each of a player's choices, in their order. Choice i is made with probability
 // weights[i] / total. The weights have no common factor, so `==` compares probabilities.
@@ -9,10 +11,39 @@ pub type Mixture { pub readonly weights: List<Integer>, pub readonly total: Inte
   // No probability is negative, and they add up to exactly one.
   claim every weight in @weights { weight.value() >= 0 }
   claim @total.value() > 0 and sum_of(@weights) == @total.value()
+  claim common_factor(@weights) == 1
 
 pub Mixture is Equal
 
 pub spec fn sum_of(numbers: [Integer]) -> Int { numbers.sum(number => number.value()) }
+
+// The greatest common divisor of all the numbers.
+pub spec fn common_factor(numbers: [Integer]) -> Int {
+  claim result >= 0
+
+  last = numbers.last() else return 0
+  gcd_of(common_factor(numbers[..numbers.size - 1]), last.value())
+}
+
+// Whether two mixtures give each choice the same probability, however they're stored.
+pub spec fn Mixture.is_same_as(self, other: Mixture) -> Bool {
+  @weights.size == other.weights.size and every choice in 0..@weights.size {
+    @weights[choice].value() * other.total.value() == other.weights[choice].value() * @total.value()
+  }
+}
+
+pub proof fn Mixture.equals_by_value(self, other: Mixture) {
+  claim (self == other) == @is_same_as(other)
+
+  if @is_same_as(other) {
+    common_factor_scales(@weights, other.total.value(), other.weights, @total.value())
+    prove @total.value() == other.total.value()
+    @total.equals_by_value(other.total)
+    prove every choice in 0..@weights.size { @weights[choice] == other.weights[choice] } by {
+      @weights[choice].equals_by_value(other.weights[choice])
+    }
+  }
+}
 
 // Why some probabilities aren't a mixture: the position of a negative one, or what they add up to.
 pub type MixtureError = negative(Int) | wrong_total(Fraction)
@@ -39,7 +70,7 @@ pub fn Mixture.new(probabilities: [Fraction]) -> Mixture fails MixtureError {
   if weights.find_where(weight => weight.negative) is some(choice) { fail :negative(choice) }
   sum = add_up(weights)
   if sum.compare(total) != 0 { fail :wrong_total(Fraction.of_big(sum, total)) }
-  Mixture { weights, total }
+  in_proportion(weights)
 }
 
 // Returns the mixture that always makes one choice, out of `size` choices.
@@ -59,12 +90,22 @@ pub fn Mixture.even(size: Size) -> Mixture {
 // Returns the mixture whose probabilities are in proportion to these amounts.
 pub fn in_proportion(amounts: [Integer]) -> Mixture {
   require amounts.all(amount => not amount.negative)
+  claim result.size() == amounts.size and sum_of(amounts) > 0
+  claim every choice, amount in amounts {
+    result.weights[choice].value() * sum_of(amounts) == amount.value() * result.total.value()
+  }
 
   var common = Integer.from_int(0)
-  for amount in amounts { common = gcd(common, amount) }
+  for at, amount in amounts {
+    invariant common.value() == common_factor(amounts[..at])
+
+    common = gcd(common, amount)
+  }
+
+  if common.is_zero() { panic("a mixture needs a choice to make") }
   weights = amounts.map(amount => divide_exactly(amount, common))
   total = add_up(weights)
-  if total.is_zero() { panic("a mixture needs a choice to make") }
+  proof dividing_out_reduces(amounts, weights)
   Mixture { weights, total }
 }
 

@@ -55,6 +55,7 @@ pub fn classify(take extremes: List<Equilibrium>) -> Equilibria {
   claim identical(result.listed(), old extremes)
   claim (result is :incomplete(_)) == share_a_mixture(old extremes)
 
+  proof mixtures_compare_by_value(extremes)
   if has_repeat(extremes.map(extreme => extreme.row))
       or has_repeat(extremes.map(extreme => extreme.column)) {
     :incomplete(extremes)
@@ -75,6 +76,7 @@ pub fn is_plausible(game: Game, equilibria: Equilibria) -> Bool {
   }
 
   list = equilibria.listed()
+  proof mixtures_compare_by_value(list)
   if list.is_empty() or has_repeat(list.map(found => (found.row, found.column))) { return false }
 
   // An isolated equilibrium that uses every best reply is regular (Jansen, 1981), and a game whose
@@ -122,7 +124,7 @@ pub spec fn is_right(found: Equilibrium, game: Game) -> Bool {
 pub spec fn share_a_mixture(list: [Equilibrium]) -> Bool {
   any i in 0..list.size {
     any j in 0..i {
-      list[i].row == list[j].row or list[i].column == list[j].column
+      list[i].row.is_same_as(list[j].row) or list[i].column.is_same_as(list[j].column)
     }
   }
 }
@@ -130,7 +132,19 @@ pub spec fn share_a_mixture(list: [Equilibrium]) -> Bool {
 pub spec fn lists_one_twice(list: [Equilibrium]) -> Bool {
   any i in 0..list.size {
     any j in 0..i {
-      list[i].row == list[j].row and list[i].column == list[j].column
+      list[i].row.is_same_as(list[j].row) and list[i].column.is_same_as(list[j].column)
     }
+  }
+}
+
+proof fn mixtures_compare_by_value(list: [Equilibrium]) {
+  claim every i in 0..list.size {
+    every j in 0..i {
+      (list[i].row == list[j].row) == list[i].row.is_same_as(list[j].row)
+        and (list[i].column == list[j].column) == list[i].column.is_same_as(list[j].column)
+    }
+  } by {
+    list[i].row.equals_by_value(list[j].row)
+    list[i].column.equals_by_value(list[j].column)
   }
 }
