@@ -5,7 +5,7 @@ pub module
 
 import ./src/assessment { check_size, is_exact, is_stable, outlook }
 import ./src/dominance { is_unused, reduce }
-import ./src/exposure { is_worst_case, measure }
+import ./src/exposure { is_safe_payoff, is_worst_case, measure }
 import ./src/fraction
 import ./src/game { payoffs_of }
 import ./src/mixture
@@ -80,6 +80,8 @@ pub fn assess(game: Game, row: Mixture, column: Mixture) -> Assessment fails Wro
 pub fn exposure_of(game: Game, player: Player, mixture: Mixture) -> Exposure fails WrongSize {
   claim succeeds == (mixture.size() == game.choices(player).size)
   claim if succeeds { is_worst_case(result, payoffs_of(game, player), mixture) }
+  claim if succeeds { is_safe_payoff(result.safe_payoff, payoffs_of(game, player)) }
+  claim if succeeds { result.worst_payoff.compare(result.safe_payoff) <= 0 }
 
   check_size(game, player, mixture)
   measure(payoffs_of(game, player), mixture)

@@ -89,7 +89,7 @@ fn Tableau.positive_variables(self) -> List<Int> {
   variables.sorted()
 }
 
-fn Tableau.corner(self) -> Corner {
+pub fn Tableau.corner(self) -> Corner {
   first_slack = @nonbasic.size
   var weights = List.filled(first_slack, Whole.small(0))
   var tight_lines =

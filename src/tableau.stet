@@ -43,6 +43,18 @@ pub fn Tableau.maximize(edit self) -> Fraction {
   Fraction.of_big(@goal()[@nonbasic.size].to_integer(), @divisor.to_integer())
 }
 
+// Returns numbers in proportion to how fast the goal would rise with each line's limit. Where the
+// goal is largest, none is negative.
+pub fn Tableau.prices(self) -> List<Whole> {
+  first_slack = @nonbasic.size
+  var prices = List.filled(@basic.size, Whole.small(0))
+  for column, variable in @nonbasic {
+    if variable >= first_slack { prices[variable - first_slack] = @goal()[column] }
+  }
+
+  prices
+}
+
 fn Tableau.goal(self) -> [Whole] { @equations[@basic.size] }
 
 // Returns the column whose variable raises the goal fastest, or none if no column's does.

@@ -1,5 +1,5 @@
 // Games that are too large for the plain solver, but whose answers are known.
-import equilibria { Equilibrium, Fraction, Game, Mixture, solve }
+import equilibria { Equilibrium, Fraction, Game, Mixture, exposure_of, solve }
 import random
 
 pub fn game_by(rows: Size, columns: Size, cell: fn(Int, Int) -> (Int, Int)) -> Game {
@@ -82,4 +82,24 @@ test "the players can trade places" (seed: u8) {
   expect Set.of(first.listed().map(found => (found.row, found.column)))
     == Set.of(second.listed().map(found => (found.column, found.row)))
   expect (first is :complete(_)) == (second is :complete(_))
+}
+
+test "a seeker can be sure of 1 / (the sum of 1 / prize), with 40 places and huge prizes" {
+  prizes = List.filled_by(40, place => Int.max_value() - place)
+  game = game_by(40, 40, (i, j) => if i == j { (prizes[i], -prizes[i]) } else { (0, 0) })
+  var sum = Fraction(0)
+  for prize in prizes { sum = sum.add(Fraction(1, prize)) }
+  expect exposure_of(game, :row, Mixture.even(40)).safe_payoff.mul(sum) == Fraction(1)
+  expect exposure_of(game, :column, Mixture.even(40)).safe_payoff.mul(sum) == Fraction(-1)
+}
+
+// `exposure_of` panics unless it can confirm its answer, so this also shows that it finds one.
+test "opposite interests give opposite safe payoffs, in games of up to 25 by 25" (seed: u8) {
+  var rng = random.new(seed)
+  (rows, columns) = (rng.between(1, 25), rng.between(1, 25))
+  values = [2, 3, 100, Int.max_value()][rng.below(4)]
+  cells = List.filled_by(rows, _ => List.filled_by(columns, _ => rng.below(values) - values / 2))
+  game = game_by(rows, columns, (i, j) => (cells[i][j], -cells[i][j]))
+  expect exposure_of(game, :row, Mixture.even(rows)).safe_payoff
+    == exposure_of(game, :column, Mixture.even(columns)).safe_payoff.neg()
 }
