@@ -4,7 +4,7 @@
 pub module
 
 import ./src/assessment { check_size, is_exact, is_stable, outlook }
-import ./src/dominance { is_unused, reduce }
+import ./src/dominance { are_outclassed, is_unused, leaves_none_outclassed, reduce }
 import ./src/exposure { is_safe_payoff, is_worst_case, measure }
 import ./src/fraction
 import ./src/game { payoffs_of }
@@ -35,6 +35,9 @@ pub fn solve(game: Game) -> Solution {
   claim every found in result.equilibria.listed() { is_right(found, game) }
   claim result.equilibria.listed().size > 0 and not lists_one_twice(result.equilibria.listed())
   claim (result.equilibria is :incomplete(_)) == share_a_mixture(result.equilibria.listed())
+
+  // Each removed choice paid strictly less than the one that's named, and no other choice does.
+  claim are_outclassed(game, result.removed) and leaves_none_outclassed(game, result.removed)
 
   // No equilibrium, listed or not, uses a choice that was removed.
   claim every row: Mixture {

@@ -18,45 +18,54 @@ pub data Reduction { kept_rows: List<Bool>, kept_columns: List<Bool>, removed: L
 pub fn reduce(game: Game) -> Reduction {
   claim result.kept_rows.size == game.rows.size and result.kept_columns.size == game.columns.size
   claim loses_no_equilibrium(game, result.kept_rows, result.kept_columns)
-  claim are_gone(result.removed, result.kept_rows, result.kept_columns)
+  claim is_left(result.kept_rows, :row, result.removed)
+  claim is_left(result.kept_columns, :column, result.removed)
+  claim are_outclassed(game, result.removed) and leaves_none_outclassed(game, result.removed)
 
   var rows = List.filled(game.rows.size, true), columns = List.filled(game.columns.size, true)
   var removed = List<Removal>()
   loop {
     invariant loses_no_equilibrium(game, rows, columns)
-    invariant are_gone(removed, rows, columns)
+    invariant is_left(rows, :row, removed) and is_left(columns, :column, removed)
+    invariant are_outclassed(game, removed)
     decreases rows.count(is_kept => is_kept) + columns.count(is_kept => is_kept)
 
-    row_removals = remove_outclassed(:row, payoffs_of(game, :row), edit rows, columns)
-    column_removals = remove_outclassed(:column, payoffs_of(game, :column), edit columns, rows)
-    removed.extend(row_removals)
-    removed.extend(column_removals)
-    if column_removals.is_empty() { break }
+    remove_outclassed(game, :row, edit rows, columns, edit removed)
+    count = removed.size
+    remove_outclassed(game, :column, edit columns, rows, edit removed)
+    if removed.size == count { break }
   }
 
   Reduction { kept_rows: rows, kept_columns: columns, removed }
 }
 
 fn remove_outclassed(
+  game: Game,
   player: Player,
-  payoffs: Payoffs,
   edit kept: [Bool],
   opposing_kept: [Bool],
-) -> List<Removal> {
-  require kept.size == payoffs.size(), opposing_kept.size == payoffs.opponent_size
-  claim loses_no_reply(payoffs, old kept, kept, opposing_kept)
-  claim every choice, is_kept in kept {
-    if is_kept { (old kept)[choice] }
-  }
+  edit removed: List<Removal>,
+) {
+  require kept.size == payoffs_of(game, player).size()
+  require opposing_kept.size == payoffs_of(game, player).opponent_size
+  proved require is_left(kept, player, removed)
+    and is_left(opposing_kept, opponent(player), removed)
+  proved require are_outclassed(game, removed)
+  claim is_left(kept, player, removed) and is_left(opposing_kept, opponent(player), removed)
+  claim are_outclassed(game, removed)
+  claim none_outclassed_before(kept.size, payoffs_of(game, player), kept, opposing_kept)
+  claim loses_no_reply(payoffs_of(game, player), old kept, kept, opposing_kept)
+  claim removed.size > (old removed).size
+    or (kept == old kept and removed.size == (old removed).size)
+  claim kept.count(is_kept => is_kept) + removed.size
+    == (old kept).count(is_kept => is_kept) + (old removed).size
 
-  claim every removal in result {
-    removal.player == player and kept.get(removal.choice) == false
-  }
-
-  claim kept.count(is_kept => is_kept) + result.size == (old kept).count(is_kept => is_kept)
-
-  var removed = List<Removal>()
+  payoffs = payoffs_of(game, player)
   for choice in 0..kept.size {
+    invariant is_left(kept, player, removed) and is_left(opposing_kept, opponent(player), removed)
+    invariant are_outclassed(game, removed)
+    invariant none_outclassed_before(choice, payoffs, kept, opposing_kept)
+
     if not kept[choice] { continue }
     outclassed_by = find_better(payoffs, choice, kept, opposing_kept) else continue
     prove every own: Mixture {
@@ -70,8 +79,6 @@ fn remove_outclassed(
     kept[choice] = false
     removed.push(Removal { player, choice, outclassed_by })
   }
-
-  removed
 }
 
 // Returns the first of the kept choices that outclasses this one.
@@ -79,7 +86,13 @@ fn find_better(payoffs: Payoffs, choice: Int, kept: [Bool], opposing_kept: [Bool
   require 0 <= choice < kept.size,
     kept.size == payoffs.size(),
     opposing_kept.size == payoffs.opponent_size
-  claim if result is some(better) { outclasses(payoffs, better, choice, opposing_kept) }
+  claim if result is some(better) {
+    outclasses(payoffs, better, choice, opposing_kept) and kept[better]
+  } else {
+    every other in 0..kept.size {
+      not (kept[other] and outclasses(payoffs, other, choice, opposing_kept))
+    }
+  }
 
   line = payoffs.amounts[choice]
   for other, other_line in payoffs.amounts {
@@ -117,13 +130,52 @@ pub spec fn keeps_to(mixture: Mixture, kept: [Bool]) -> Bool {
   every choice in 0..kept.size { kept[choice] or value_at(mixture.weights, choice) == 0 }
 }
 
-pub spec fn are_gone(removed: [Removal], rows: [Bool], columns: [Bool]) -> Bool {
-  every removal in removed {
-    match removal.player {
-      :row => rows.get(removal.choice) == false
-      :column => columns.get(removal.choice) == false
+// Whether each removal was right when it was made.
+pub spec fn are_outclassed(game: Game, removed: [Removal]) -> Bool {
+  every at, removal in removed {
+    is_outclassed(game, removal.player, removal.choice, removal.outclassed_by, removed[..at])
+  }
+}
+
+pub spec fn leaves_none_outclassed(game: Game, removed: [Removal]) -> Bool {
+  every player: Player {
+    every worse: Int {
+      every better: Int { not is_outclassed(game, player, worse, better, removed) }
     }
   }
+}
+
+// Whether both of a player's choices are still there, and the better one pays strictly more against
+// each choice that the opponent has left.
+pub spec fn is_outclassed(
+  game: Game,
+  player: Player,
+  worse: Int,
+  better: Int,
+  removed: [Removal],
+) -> Bool {
+  payoffs = payoffs_of(game, player)
+  0 <= worse < payoffs.size()
+    and 0 <= better < payoffs.size()
+    and not is_removed(player, worse, removed)
+    and not is_removed(player, better, removed)
+    and every j in 0..payoffs.opponent_size {
+      is_removed(opponent(player), j, removed)
+        or value_at(payoffs.amounts[better], j) > value_at(payoffs.amounts[worse], j)
+    }
+}
+
+pub spec fn is_removed(player: Player, choice: Int, removed: [Removal]) -> Bool {
+  any removal in removed { removal.player == player and removal.choice == choice }
+}
+
+// Whether `kept` marks just those of a player's choices that weren't removed.
+pub spec fn is_left(kept: [Bool], player: Player, removed: [Removal]) -> Bool {
+  every choice, is_kept in kept { is_kept == not is_removed(player, choice, removed) }
+}
+
+spec fn opponent(player: Player) -> Player {
+  if player is :row { :column } else { :row }
 }
 
 pub spec fn is_unused(removal: Removal, row: Mixture, column: Mixture) -> Bool {

@@ -11,6 +11,20 @@ spec fn outclasses(payoffs: Payoffs, better: Int, worse: Int, opposing_kept: [Bo
     }
 }
 
+// Whether no kept choice before `end` is outclassed by a kept one.
+spec fn none_outclassed_before(
+  end: Int,
+  payoffs: Payoffs,
+  kept: [Bool],
+  opposing_kept: [Bool],
+) -> Bool {
+  every worse in 0..min(end, kept.size) {
+    every better in 0..kept.size {
+      not (kept[worse] and kept[better] and outclasses(payoffs, better, worse, opposing_kept))
+    }
+  }
+}
+
 // Whether `own` is a best reply to `opposing`, which uses only the opponent's kept choices.
 spec fn is_reply(payoffs: Payoffs, own: Mixture, opposing: Mixture, opposing_kept: [Bool]) -> Bool {
   own.size() == payoffs.size()
