@@ -51,13 +51,35 @@ pub fn Fraction.of_big(numerator: Integer, denominator: Integer) -> Fraction {
   claim result.equals(numerator.value(), denominator.value())
 
   common = gcd(numerator, denominator)
-  spec factor = common.value()
   divisor = if denominator.negative { common.neg() } else { common }
   top = divide_exactly(numerator, divisor)
   bottom = divide_exactly(denominator, divisor)
-  proof gcd_scales(top.value(), bottom.value(), factor)
-  prove gcd_of(factor * top.value(), factor * bottom.value()) == factor
-  Fraction { numerator: top, denominator: bottom }
+  proof dividing_out_reduces(
+    numerator.value(),
+    denominator.value(),
+    divisor.value(),
+    top.value(),
+    bottom.value(),
+  )
+  already_reduced(top, bottom)
+}
+
+// Inside `of_big`, the search for a proof of the type's claims gets lost among the products.
+fn already_reduced(take numerator: Integer, take denominator: Integer) -> Fraction {
+  proved require denominator.value() > 0 and gcd_of(numerator.value(), denominator.value()) == 1
+  claim result.top() == (old numerator).value() and result.bottom() == (old denominator).value()
+
+  Fraction { numerator, denominator }
+}
+
+proof fn dividing_out_reduces(a: Int, b: Int, divisor: Int, top: Int, bottom: Int) {
+  require b != 0, divisor == if b < 0 { -gcd_of(a, b) } else { gcd_of(a, b) }
+  require top * divisor == a, bottom * divisor == b
+  claim bottom > 0 and gcd_of(top, bottom) == 1 and top * b == a * bottom
+
+  common = gcd_of(a, b)
+  gcd_scales(top, bottom, common)
+  prove common > 0 and gcd_of(common * top, common * bottom) == common
 }
 
 // Reads a whole number, a fraction or a decimal, such as "-3", "2/6" or "0.25". Returns none for

@@ -36,6 +36,7 @@ pub GameError is Shown {
 // the row player and the column player receive when row i meets column j. More is better for both.
 pub fn Game.new(rows: [Text], columns: [Text], cells: [List<(Fraction, Fraction)>]) -> Game
     fails GameError {
+  claim succeeds == (are_choices(rows) and are_choices(columns) and fits(cells, rows, columns))
   claim if succeeds { result.rows == rows and result.columns == columns }
   claim if succeeds {
     every i, line in cells {
@@ -62,16 +63,32 @@ pub fn Game.new(rows: [Text], columns: [Text], cells: [List<(Fraction, Fraction)
 // The same as `Game.new`, for payoffs that are whole numbers.
 pub fn Game.of_ints(rows: [Text], columns: [Text], cells: [List<(Int, Int)>]) -> Game
     fails GameError {
+  claim succeeds == (are_choices(rows) and are_choices(columns) and fits(cells, rows, columns))
+  claim if succeeds { result.rows == rows and result.columns == columns }
+  claim if succeeds {
+    every i, line in cells {
+      every j, cell in line {
+        payoffs_of(result, :row).pays_whole(i, j, cell.0)
+          and payoffs_of(result, :column).pays_whole(j, i, cell.1)
+      }
+    }
+  }
+
   Game(rows, columns, cells.map(line => line.map(cell => (Fraction(cell.0), Fraction(cell.1)))))
 }
 
 // Two choices with one name are refused because nobody could tell them apart in an answer.
 fn check_choices(player: Player, names: [Text]) fails GameError {
-  claim if succeeds { names.size > 0 }
+  claim succeeds == are_choices(names)
 
   if names.is_empty() { fail :no_choices(player) }
   var seen = Set<Text>()
-  for name in names {
+  for at, name in names {
+    invariant every other: Text { seen.has(other) == names[..at].has(other) }
+    invariant every i in 0..at {
+      every j in 0..i { names[i] != names[j] }
+    }
+
     if seen.has(name) { fail :repeated_choice(player, name) }
     seen.add(name)
   }
@@ -79,6 +96,8 @@ fn check_choices(player: Player, names: [Text]) fails GameError {
 
 // Returns the names of a player's choices.
 pub fn Game.choices(self, player: Player) -> [Text] {
+  claim result == if player is :row { @rows } else { @columns }
+
   match player {
     :row => @rows
     :column => @columns
@@ -99,4 +118,16 @@ pub fn payoffs_of(game: Game, player: Player) -> read Payoffs {
     :row => game.row_payoffs
     :column => game.column_payoffs
   }
+}
+
+// Whether there's at least one name, and no two are the same.
+pub spec fn are_choices(names: [Text]) -> Bool {
+  names.size > 0 and every i in 0..names.size {
+    every j in 0..i { names[i] != names[j] }
+  }
+}
+
+// Whether the table has just one cell for each pairing.
+pub spec fn fits<Cell: Exact>(cells: [List<Cell>], rows: [Text], columns: [Text]) -> Bool {
+  cells.size == rows.size and every line in cells { line.size == columns.size }
 }

@@ -25,6 +25,19 @@ pub spec fn common_factor(numbers: [Integer]) -> Int {
   gcd_of(common_factor(numbers[..numbers.size - 1]), last.value())
 }
 
+pub spec fn add_up_to_one(fractions: [Fraction]) -> Bool {
+  plain_sum(fractions).0 == plain_sum(fractions).1
+}
+
+// The numerator and the denominator of the fractions' sum, which isn't reduced.
+spec fn plain_sum(fractions: [Fraction]) -> (Int, Int) {
+  claim result.1 > 0
+
+  last = fractions.last() else return (0, 1)
+  (top, bottom) = plain_sum(fractions[..fractions.size - 1])
+  (top * last.bottom() + last.top() * bottom, bottom * last.bottom())
+}
+
 // Whether two mixtures give each choice the same probability, however they're stored.
 pub spec fn Mixture.is_same_as(self, other: Mixture) -> Bool {
   @weights.size == other.weights.size and every choice in 0..@weights.size {
@@ -59,15 +72,22 @@ pub MixtureError is Shown {
 
 // Returns the mixture that has these probabilities.
 pub fn Mixture.new(probabilities: [Fraction]) -> Mixture fails MixtureError {
+  claim succeeds
+    == ((every probability in probabilities { probability.top() >= 0 })
+      and add_up_to_one(probabilities))
   claim if succeeds {
     result.size() == probabilities.size and every choice, probability in probabilities {
       probability.equals(result.weights[choice].value(), result.total.value())
     }
   }
 
+  for choice, probability in probabilities {
+    if probability.numerator.sign() < 0 { fail :negative(choice) }
+  }
+
   total = common_denominator(probabilities)
   weights = probabilities.map(probability => numerator_over(probability, total))
-  if weights.find_where(weight => weight.negative) is some(choice) { fail :negative(choice) }
+  proof numerators_add_up(probabilities, weights, total.value())
   sum = add_up(weights)
   if sum.compare(total) != 0 { fail :wrong_total(Fraction.of_big(sum, total)) }
   in_proportion(weights)
@@ -76,6 +96,9 @@ pub fn Mixture.new(probabilities: [Fraction]) -> Mixture fails MixtureError {
 // Returns the mixture that always makes one choice, out of `size` choices.
 pub fn Mixture.only(choice: Int, size: Size) -> Mixture {
   require 0 <= choice < size
+  claim result.size() == size and every other, weight in result.weights {
+    weight.value() == if other == choice { result.total.value() } else { 0 }
+  }
 
   in_proportion(List.filled_by(size, other => Integer.from_int(Int(other == choice))))
 }
@@ -83,6 +106,8 @@ pub fn Mixture.only(choice: Int, size: Size) -> Mixture {
 // Returns the mixture that makes each of `size` choices equally often.
 pub fn Mixture.even(size: Size) -> Mixture {
   require size > 0
+  claim result.size() == size
+  claim every weight in result.weights { weight.value() * size == result.total.value() }
 
   in_proportion(List.filled(size, Integer.from_int(1)))
 }
@@ -129,6 +154,8 @@ pub fn Mixture.probabilities(self) -> List<Fraction> {
 
 // Returns the positions of the choices whose probability isn't 0.
 pub fn Mixture.choices_in_use(self) -> List<Int> {
+  claim result == range_list(0, @weights.size).filter(choice => @weights[choice].value() > 0)
+
   var choices = List<Int>()
   for choice, weight in @weights {
     if not weight.is_zero() { choices.push(choice) }

@@ -106,6 +106,12 @@ pub spec fn Payoffs.pays(self, choice: Int, opposing: Int, payoff: Fraction) -> 
     and payoff.equals(@amounts[choice][opposing].value(), @scale.value())
 }
 
+pub spec fn Payoffs.pays_whole(self, choice: Int, opposing: Int, payoff: Int) -> Bool {
+  0 <= choice < @amounts.size
+    and 0 <= opposing < @amounts[choice].size
+    and @amounts[choice][opposing].value() == payoff * @scale.value()
+}
+
 // A weighted average is no more than the largest amount.
 pub proof fn average_is_at_most(mixture: Mixture, amount: fn(Int) -> Int, limit: Int) {
   require every i in 0..mixture.weights.size { amount(i) <= limit }

@@ -1,4 +1,4 @@
-// Why a mixture's weights have no common factor.
+// Why a mixture's weights have no common factor, and add up as its probabilities do.
 part of mixture
 
 proof fn common_factor_scales(a: [Integer], a_factor: Int, b: [Integer], b_factor: Int) {
@@ -45,4 +45,19 @@ proof fn only_zeros_add_up_to_zero(numbers: [Integer]) {
   claim sum_of(numbers) >= 0 and (sum_of(numbers) > 0 or common_factor(numbers) == 0)
 
   if numbers.size > 0 { only_zeros_add_up_to_zero(numbers[..numbers.size - 1]) }
+}
+
+proof fn numerators_add_up(fractions: [Fraction], numerators: [Integer], denominator: Int) {
+  require numerators.size == fractions.size, denominator > 0
+  require every i, fraction in fractions { fraction.equals(numerators[i].value(), denominator) }
+  claim plain_sum(fractions).0 * denominator == sum_of(numerators) * plain_sum(fractions).1
+  claim add_up_to_one(fractions) == (sum_of(numerators) == denominator)
+  claim every i, fraction in fractions { (fraction.top() >= 0) == (numerators[i].value() >= 0) }
+
+  if fractions.size > 0 {
+    last = fractions.size - 1
+    numerators_add_up(fractions[..last], numerators[..last], denominator)
+    prove sum_of(numerators) == sum_of(numerators[..last]) + numerators[last].value()
+    prove fractions[last].top() * denominator == numerators[last].value() * fractions[last].bottom()
+  }
 }
