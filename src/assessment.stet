@@ -80,6 +80,7 @@ pub fn find_largest(numbers: [Integer]) -> Int {
   require numbers.size > 0
   claim 0 <= result < numbers.size
   claim every number in numbers { number.value() <= numbers[result].value() }
+  claim every at in 0..result { numbers[at].value() < numbers[result].value() }
 
   var largest = 0
   for at, number in numbers {
@@ -103,6 +104,7 @@ pub spec fn is_exact(outlook: Outlook, payoffs: Payoffs, own: Mixture, opposing:
   payoffs.averages(own, opposing, outlook.payoff)
     and 0 <= outlook.best_reply < payoffs.size()
     and (every choice in 0..payoffs.size() { payoffs.earns(choice, opposing) <= best })
+    and (every choice in 0..outlook.best_reply { payoffs.earns(choice, opposing) < best })
     and outlook.gain.equals(
       best * own.total.value() - payoffs.expects(own, opposing),
       payoffs.scale.value() * opposing.total.value() * own.total.value(),

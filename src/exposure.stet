@@ -107,6 +107,7 @@ spec fn is_worst_reply(reply: Int, payoff: Fraction, payoffs: Payoffs, own: Mixt
   worst = earns_against(payoffs, own, reply)
   0 <= reply < payoffs.opponent_size
     and (every other in 0..payoffs.opponent_size { worst <= earns_against(payoffs, own, other) })
+    and (every other in 0..reply { worst < earns_against(payoffs, own, other) })
     and payoff.equals(worst, payoffs.scale.value() * own.total.value())
 }
 
