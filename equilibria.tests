@@ -112,3 +112,10 @@ test "a tie that hides nothing leaves the list complete" {
   expect solved(game_of([[(1, 1), (0, 0)], [(0, 0), (0, 0)]]))
     == ["[1, 0] [1, 0] 1 1", "[0, 1] [0, 1] 0 0", "complete"]
 }
+
+test "a tie for just one player can leave a complete list of two" {
+  expect solved(game_of([[(1, 0), (1, 0)], [(2, 1), (0, 0)], [(0, 1), (2, 0)]]))
+    == ["[0, 1, 0] [1, 0] 2 1", "[1, 0, 0] [1/2, 1/2] 1 0", "complete"]
+  expect solved(game_of([[(0, 1), (1, 2), (1, 0)], [(0, 1), (0, 0), (0, 2)]]))
+    == ["[1, 0] [0, 1, 0] 1 2", "[1/2, 1/2] [1, 0, 0] 0 1", "complete"]
+}

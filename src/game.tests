@@ -30,3 +30,13 @@ test "a mixture is described by the names of the choices that it uses" {
   expect game.describe(:column, Mixture([Fraction(1, 3), Fraction(0), Fraction(2, 3)]))
     == "Left 1/3, Right 2/3"
 }
+
+test "a refusal says what's wrong" {
+  expect "{GameError.no_choices(:row)}" == "the row player has no choices"
+  expect "{GameError.repeated_choice(:column, "b")}"
+    == `the column player has two choices named "b"`
+  expect "{GameError.wrong_row_count(3)}"
+    == "the table needs one row for each row choice, and has 3"
+  expect "{GameError.wrong_row_size(1)}"
+    == "the row at index 1 needs one cell for each column choice"
+}

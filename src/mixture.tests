@@ -7,6 +7,7 @@ expect Mixture([Fraction(1, 2), Fraction(0), Fraction(1, 2)]).choices_in_use() =
 
 test "probabilities that aren't a mixture are refused" {
   expect Mixture([Fraction(3, 2), Fraction(-1, 2)]) fails :negative(1)
+  expect refusal([Fraction(3, 2), Fraction(-1, 2)]) == "the probability at index 1 is negative"
   expect refusal([]) == "the probabilities add up to 0, and not to 1"
   expect refusal([Fraction(333, 1000), Fraction(2, 3)])
     == "the probabilities add up to 2999/3000, and not to 1"

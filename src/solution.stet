@@ -75,6 +75,8 @@ pub fn is_plausible(game: Game, equilibria: Equilibria) -> Bool {
     equilibria.listed().size > 0 and not lists_one_twice(equilibria.listed())
   }
 
+  claim if equilibria.listed().size % 2 == 1 { result == not lists_one_twice(equilibria.listed()) }
+
   list = equilibria.listed()
   proof mixtures_compare_by_value(list)
   if list.is_empty() or has_repeat(list.map(found => (found.row, found.column))) { return false }
