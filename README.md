@@ -53,15 +53,29 @@ The equilibria come as `:complete(list)` if the game has no others. Ties in the 
 There's no limit, but the time grows exponentially with the choices that are left after removal, mostly those of the player who has fewer. With random payoffs below 100, a 12 by 12 game took 0.04 s, 15 by 15 took half a second, and 18 by 18 or 19 by 19 took 20 to 40 s. Payoffs up to a million took five times as long at 15 by 15. An 8 by 300 game took 2 s. The list itself can be long too: an n by n game may have 2^n - 1 equilibria, or more.
 
 ## What's proved
-These hold for every call that returns.
+These hold for every call that returns, given the claims of Stet's `big` package. It's only tested that a call does return, and doesn't panic or run forever.
 - Every mixture's probabilities are nonnegative, and add up to exactly one.
-- `Game(…)` keeps the payoffs that it's given exactly, and so does `Mixture(…)` with probabilities.
+- Adding, subtracting, multiplying, dividing and comparing fractions is exact. Two fractions are `==` just if they have the same value, and two mixtures just if they have the same probabilities.
+- `Game(…)` and `Game.of_ints` keep the names and payoffs that they're given exactly. They refuse a game just if a player has no choices or repeats a name, or the table has the wrong shape.
+- `Mixture(…)` keeps its probabilities exactly, and refuses them just if one is negative or they don't add up to one. `Mixture.only` always makes its one choice, and `Mixture.even` makes each equally often.
 - The payoffs that come with an equilibrium are exact.
+- A removed choice paid strictly less than the one in `outclassed_by`, against every choice that the opponent had left at the time. No choice that's left is outclassed by another.
 - No equilibrium of the game, listed or not, uses a choice that was removed.
-- `assess` gives exact payoffs, best replies and gains, and its `is_equilibrium()` is true just if neither player gains by switching to any single choice.
-- `exposure_of` gives the most harmful reply, and the exact payoff against it.
-- A list is called incomplete just if two of its equilibria have the same mixture for one player.
+- `assess` gives exact payoffs and gains, and the first of the best replies. Its `is_equilibrium()` is true just if neither player gains by switching to any single choice.
+- `exposure_of` gives the first of the most harmful replies, and the exact payoff against it.
+- A list is called incomplete just if two of its equilibria have the same probabilities for one player.
 
-**Checked on every call:** neither player gains by switching from a returned equilibrium to any single choice, even a removed one. `solve` checks each against the whole table, by code that's proved, and would panic rather than return a wrong one.
+### Checked on every call
+The search and the simplex method aren't proved, so their answers are checked, and a call would panic rather than return one that fails. The first three checks are proved to mean what they say here.
+- Neither player gains by switching from a returned equilibrium to any single choice, even a removed one.
+- The list isn't empty, and no equilibrium is in it twice.
+- Some mixture guarantees the `safe_payoff`, and none guarantees more. So it's never below the `worst_payoff`.
+- A complete list has an odd number of equilibria, unless one of them leaves a best reply unused. By a known theorem, it would otherwise be missing one. This check is only tested, and wouldn't notice if two were missing.
 
-**Only tested:** that the search finds every extreme equilibrium, once. So it's only tested that a list is never empty, and that a complete one lacks nothing. The tests compare it with a plain solver on every small game of a few shapes and on random games full of ties, and with larger games whose answers are known. Also only tested are that every outclassed choice is removed, the choice that's named as outclassing it, the most that a mixture can guarantee, which games and probabilities are refused, `Game.of_ints`, and reading, printing and reducing fractions.
+### Only tested
+**That a complete list lacks nothing is only tested.** It rests on the search finding every extreme equilibrium, and on the theorem that a game has others just if two of those share a mixture. The tests compare the list with:
+- a plain solver's, on every small game of a few shapes, and on random games of up to 6 by 6 that are full of ties
+- the plain solver's answers for four small games, joined into one with 12 or 13 choices a side and thousands of equilibria
+- the known answers of larger games, where an equilibrium uses up to 21 choices or a player has 300
+
+Also only tested are that `exposure_of` finds a safe payoff that passes its check (up to 40 by 40), the order of the equilibria and of the removals, which reason a refusal gives, `describe`, `to_float`, and reading and printing.
