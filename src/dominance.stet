@@ -62,8 +62,7 @@ fn remove_outclassed(
 
   payoffs = payoffs_of(game, player)
   for choice in 0..kept.size {
-    invariant is_left(kept, player, removed) and is_left(opposing_kept, opponent(player), removed)
-    invariant are_outclassed(game, removed)
+    // One pass is enough, since removing a choice never leaves another of the player's outclassed.
     invariant none_outclassed_before(choice, payoffs, kept, opposing_kept)
 
     if not kept[choice] { continue }

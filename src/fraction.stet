@@ -79,7 +79,6 @@ proof fn dividing_out_reduces(a: Int, b: Int, divisor: Int, top: Int, bottom: In
 
   common = gcd_of(a, b)
   gcd_scales(top, bottom, common)
-  prove common > 0 and gcd_of(common * top, common * bottom) == common
 }
 
 // Reads a whole number, a fraction or a decimal, such as "-3", "2/6" or "0.25". Returns none for

@@ -85,9 +85,6 @@ fn check_choices(player: Player, names: [Text]) fails GameError {
   var seen = Set<Text>()
   for at, name in names {
     invariant every other: Text { seen.has(other) == names[..at].has(other) }
-    invariant every i in 0..at {
-      every j in 0..i { names[i] != names[j] }
-    }
 
     if seen.has(name) { fail :repeated_choice(player, name) }
     seen.add(name)

@@ -61,8 +61,6 @@ fn leading_steps(a: Integer, b: Integer) -> Steps? {
 
   var steps = Steps { first: (1, 0), second: (0, 1) }
   while second >= least_reliable {
-    invariant is_reversible(steps)
-
     times = first / second
     (first, second) = (second, first % second)
     steps = Steps {

@@ -50,7 +50,6 @@ pub proof fn Mixture.equals_by_value(self, other: Mixture) {
 
   if @is_same_as(other) {
     common_factor_scales(@weights, other.total.value(), other.weights, @total.value())
-    prove @total.value() == other.total.value()
     @total.equals_by_value(other.total)
     prove every choice in 0..@weights.size { @weights[choice] == other.weights[choice] } by {
       @weights[choice].equals_by_value(other.weights[choice])

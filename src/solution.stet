@@ -147,6 +147,6 @@ proof fn mixtures_compare_by_value(list: [Equilibrium]) {
     }
   } by {
     list[i].row.equals_by_value(list[j].row)
-    list[i].column.equals_by_value(list[j].column)
+    list[i].column.equals_by_value(list[j].column)  // The same holds for the other player.
   }
 }

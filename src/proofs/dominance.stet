@@ -100,9 +100,7 @@ proof fn leads_add_up(weights: [Integer], count: Int, larger: [Integer], smaller
 
   if count > 0 {
     last = count - 1
-    weight = weights[last].value()
     leads_add_up(weights, last, larger, smaller)
-    prove weight * value_at(larger, last) >= weight * value_at(smaller, last) + weight
   }
 }
 

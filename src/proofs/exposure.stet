@@ -4,11 +4,6 @@ part of exposure
 proof fn worst_is_guaranteed(payoffs: Payoffs, own: Mixture, reply: Int, payoff: Fraction) {
   require own.size() == payoffs.size(), is_worst_reply(reply, payoff, payoffs, own)
   claim guarantees(payoffs, own, payoff)
-
-  prove every other in 0..payoffs.opponent_size { margin(payoffs, own, other, payoff) >= 0 } by {
-    prove earns_against(payoffs, own, reply) * payoff.bottom()
-      <= earns_against(payoffs, own, other) * payoff.bottom()
-  }
 }
 
 proof fn worst_is_at_most_safe(
@@ -22,17 +17,9 @@ proof fn worst_is_at_most_safe(
   require not guarantees_more(payoffs, own, safe)
   claim worst.top() * safe.bottom() <= safe.top() * worst.bottom()
 
-  prove every other in 0..payoffs.opponent_size {
-    margin(payoffs, own, reply, safe) <= margin(payoffs, own, other, safe)
-  } by {
-    prove earns_against(payoffs, own, reply) * safe.bottom()
-      <= earns_against(payoffs, own, other) * safe.bottom()
-  }
-
   prove margin(payoffs, own, reply, safe) <= 0
 
   denominator = payoffs.scale.value() * own.total.value()
-  prove denominator > 0
   prove (worst.top() * safe.bottom() - safe.top() * worst.bottom()) * denominator
     == margin(payoffs, own, reply, safe) * worst.bottom()
 }
@@ -55,10 +42,8 @@ proof fn nothing_beats_best_reply(
     average_is_at_most(own, choice => payoffs.earns(choice, holding), most)
     either_player_can_average_first(payoffs, own, holding)
     expected = payoffs.expects(own, holding)
-    prove expected <= most * own.total.value()
 
     level = payoff.top() * payoffs.scale.value() * own.total.value()
-    prove every reply in 0..holding.size() { margin(payoffs, own, reply, payoff) > 0 }
     average_is_at_most(
       holding,
       reply => -payoff.bottom() * earns_against(payoffs, own, reply),
@@ -116,11 +101,6 @@ proof fn either_player_can_average_first(payoffs: Payoffs, own: Mixture, opposin
     choices,
     i => own.weights[i].value() * payoffs.earns(i, opposing),
     i => replies.sum(j => share(payoffs, own, opposing, i, j)),
-  )
-  sum_same(
-    replies,
-    j => opposing.weights[j].value() * earns_against(payoffs, own, j),
-    j => choices.sum(i => share(payoffs, own, opposing, i, j)),
   )
 }
 

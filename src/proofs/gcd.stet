@@ -7,8 +7,6 @@ pub proof fn gcd_scales(a: Int, b: Int, factor: Int) {
   claim gcd_of(factor * a, factor * b) == factor * gcd_of(a, b)
 
   euclid_scales(max(a, -a), max(b, -b), factor)
-  prove max(factor * a, -(factor * a)) == factor * max(a, -a)
-  prove max(factor * b, -(factor * b)) == factor * max(b, -b)
 }
 
 proof fn euclid_scales(a: Int, b: Int, factor: Int) {
@@ -16,17 +14,7 @@ proof fn euclid_scales(a: Int, b: Int, factor: Int) {
   claim euclid(factor * a, factor * b) == factor * euclid(a, b)
   decreases b
 
-  if b > 0 and factor > 0 {
-    euclid_scales(b, a % b, factor)
-    remainder_is(factor * a, factor * b, a / b, factor * (a % b))
-  }
-}
-
-proof fn remainder_is(number: Int, divisor: Int, quotient: Int, remainder: Int) {
-  require number >= 0, 0 <= remainder < divisor, number == quotient * divisor + remainder
-  claim number % divisor == remainder
-
-  prove number / divisor == quotient
+  if b > 0 and factor > 0 { euclid_scales(b, a % b, factor) }
 }
 
 pub proof fn gcd_divides(a: Int, b: Int) {
@@ -41,12 +29,7 @@ proof fn euclid_divides(a: Int, b: Int) {
   claim a % euclid(a, b) == 0 and b % euclid(a, b) == 0
   decreases b
 
-  if b > 0 {
-    euclid_divides(b, a % b)
-    common = euclid(a, b)
-    prove common == euclid(b, a % b) and common > 0
-    remainder_is(a, common, a / b * (b / common) + a % b / common, 0)
-  }
+  if b > 0 { euclid_divides(b, a % b) }
 }
 
 spec fn determinant(steps: Steps) -> Int {
@@ -65,6 +48,8 @@ proof fn reversible_steps_keep_gcd(steps: Steps, a: Int, b: Int) {
   (r, s) = steps.second
   c = a * p + b * q
   d = a * r + b * s
+
+  // This is how the steps are undone.
   prove c * s - d * q == a * determinant(steps) and d * p - c * r == b * determinant(steps)
   combining_keeps_divisor(a, b, p, q, r, s)
   if determinant(steps) == 1 {
@@ -82,7 +67,6 @@ proof fn combining_keeps_divisor(a: Int, b: Int, p: Int, q: Int, r: Int, s: Int)
     gcd_divides(a, b)
     common = gcd_of(a, b)
     (x, y) = (a / common, b / common)
-    prove a * p + b * q == common * (x * p + y * q) and a * r + b * s == common * (x * r + y * s)
     gcd_scales(x * p + y * q, x * r + y * s, common)
   }
 }

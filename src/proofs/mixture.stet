@@ -27,7 +27,6 @@ proof fn dividing_out_reduces(amounts: [Integer], weights: [Integer]) {
   common_factor_scales(weights, common_factor(amounts), amounts, 1)
   sums_scale(weights, common_factor(amounts), amounts)
   prove every i in 0..weights.size { weights[i].value() >= 0 }
-  only_zeros_add_up_to_zero(weights)
 }
 
 proof fn sums_scale(numbers: [Integer], factor: Int, scaled: [Integer]) {
@@ -38,13 +37,6 @@ proof fn sums_scale(numbers: [Integer], factor: Int, scaled: [Integer]) {
   if numbers.size > 0 {
     sums_scale(numbers[..numbers.size - 1], factor, scaled[..scaled.size - 1])
   }
-}
-
-proof fn only_zeros_add_up_to_zero(numbers: [Integer]) {
-  require every number in numbers { number.value() >= 0 }
-  claim sum_of(numbers) >= 0 and (sum_of(numbers) > 0 or common_factor(numbers) == 0)
-
-  if numbers.size > 0 { only_zeros_add_up_to_zero(numbers[..numbers.size - 1]) }
 }
 
 proof fn numerators_add_up(fractions: [Fraction], numerators: [Integer], denominator: Int) {
