@@ -47,6 +47,11 @@ test "trying to bid just under the other player unravels, one choice at a time" 
     == [(Mixture.only(0, 100), Mixture.only(0, 100))]
 }
 
+test "hundreds of choices can unravel without running out of time" {
+  game = game_by(600, 600, (i, j) => (-(i - j + 1).abs(), -(j - i + 1).abs()))
+  expect solve(game).removed.size == 2 * 599
+}
+
 test "a player may have hundreds of choices, none of them outclassed" {
   // The column player guesses how often the second row is chosen, and loses the squared error.
   game = game_by(2, 300, (i, j) => {
