@@ -13,6 +13,20 @@ pub data Removal { player: Player, choice: Int, outclassed_by: Int }
 // Which choices are left, and how the others went, in order.
 pub data Reduction { kept_rows: List<Bool>, kept_columns: List<Bool>, removed: List<Removal> }
 
+// For each of a player's choices and each rival to it, the opponent's choice against which the
+// rival last failed to pay more. Their next comparison starts there, so that all the turns together
+// go through their payoffs only twice. A wrong bookmark would only cost time.
+type Bookmarks { lines: List<List<Int>> }
+
+// Rivals share bookmarks if there are more than this many for each of the opponent's choices. That
+// keeps the memory in proportion to the table, and such a game has few turns and short lines.
+const bookmarks_per_payoff = 16
+
+fn Bookmarks.new(payoffs: Payoffs) -> Bookmarks {
+  count = min(payoffs.size(), bookmarks_per_payoff * payoffs.opponent_size)
+  Bookmarks { lines: List.filled(payoffs.size(), List.filled(count, 0)) }
+}
+
 // Removing one player's choice may leave one of the other's outclassed, so the players take turns,
 // until neither has anything to remove.
 pub fn reduce(game: Game) -> Reduction {
@@ -24,15 +38,17 @@ pub fn reduce(game: Game) -> Reduction {
 
   var rows = List.filled(game.rows.size, true), columns = List.filled(game.columns.size, true)
   var removed = List<Removal>()
+  var row_marks = Bookmarks(payoffs_of(game, :row))
+  var column_marks = Bookmarks(payoffs_of(game, :column))
   loop {
     invariant loses_no_equilibrium(game, rows, columns)
     invariant is_left(rows, :row, removed) and is_left(columns, :column, removed)
     invariant are_outclassed(game, removed)
     decreases rows.count(is_kept => is_kept) + columns.count(is_kept => is_kept)
 
-    remove_outclassed(game, :row, edit rows, columns, edit removed)
+    remove_outclassed(game, :row, edit rows, columns, edit removed, edit row_marks)
     count = removed.size
-    remove_outclassed(game, :column, edit columns, rows, edit removed)
+    remove_outclassed(game, :column, edit columns, rows, edit removed, edit column_marks)
     if removed.size == count { break }
   }
 
@@ -45,6 +61,7 @@ fn remove_outclassed(
   edit kept: [Bool],
   opposing_kept: [Bool],
   edit removed: List<Removal>,
+  edit bookmarks: Bookmarks,
 ) {
   require kept.size == payoffs_of(game, player).size()
   require opposing_kept.size == payoffs_of(game, player).opponent_size
@@ -66,7 +83,8 @@ fn remove_outclassed(
     invariant none_outclassed_before(choice, payoffs, kept, opposing_kept)
 
     if not kept[choice] { continue }
-    outclassed_by = find_better(payoffs, choice, kept, opposing_kept) else continue
+    outclassed_by =
+      find_better(payoffs, choice, kept, opposing_kept, edit bookmarks.lines[choice]) else continue
     prove every own: Mixture {
       every opposing: Mixture {
         if is_reply(payoffs, own, opposing, opposing_kept) { value_at(own.weights, choice) == 0 }
@@ -81,7 +99,13 @@ fn remove_outclassed(
 }
 
 // Returns the first of the kept choices that outclasses this one.
-fn find_better(payoffs: Payoffs, choice: Int, kept: [Bool], opposing_kept: [Bool]) -> Int? {
+fn find_better(
+  payoffs: Payoffs,
+  choice: Int,
+  kept: [Bool],
+  opposing_kept: [Bool],
+  edit bookmarks: [Int],
+) -> Int? {
   require 0 <= choice < kept.size,
     kept.size == payoffs.size(),
     opposing_kept.size == payoffs.opponent_size
@@ -95,23 +119,31 @@ fn find_better(payoffs: Payoffs, choice: Int, kept: [Bool], opposing_kept: [Bool
 
   line = payoffs.amounts[choice]
   for other, other_line in payoffs.amounts {
-    if kept[other] and is_always_more(other_line, line, opposing_kept) { return other }
+    if not kept[other] { continue }
+    edit bookmark = bookmarks[other % bookmarks.size]
+    bookmark = find_no_more(other_line, line, opposing_kept, bookmark) else return other
   }
 
   none
 }
 
-fn is_always_more(larger: [Integer], smaller: [Integer], kept: [Bool]) -> Bool {
-  require larger.size == kept.size, smaller.size == kept.size
-  claim result == every j in 0..kept.size {
-    if kept[j] { larger[j].value() > smaller[j].value() }
+// Returns a kept position where `rival` is no more than `line`. It looks from `start` on, and then
+// before `start`.
+fn find_no_more(rival: [Integer], line: [Integer], kept: [Bool], start: Int) -> Int? {
+  require rival.size == kept.size, line.size == kept.size, 0 <= start < kept.size
+  claim (result is none) == every j in 0..kept.size {
+    if kept[j] { rival[j].value() > line[j].value() }
   }
 
-  for j, is_kept in kept {
-    if is_kept and larger[j].compare(smaller[j]) <= 0 { return false }
+  for j in start..kept.size {
+    if kept[j] and rival[j].compare(line[j]) <= 0 { return j }
   }
 
-  true
+  for j in 0..start {
+    if kept[j] and rival[j].compare(line[j]) <= 0 { return j }
+  }
+
+  none
 }
 
 // The claims are written in terms of these definitions, which are never compiled.
