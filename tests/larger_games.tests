@@ -108,3 +108,17 @@ test "opposite interests give opposite safe payoffs, in games of up to 25 by 25"
   expect exposure_of(game, :row, Mixture.even(rows)).safe_payoff
     == exposure_of(game, :column, Mixture.even(columns)).safe_payoff.neg()
 }
+
+test "win rates out of unlike numbers of matches are measured without running out of time" {
+  var rng = random.new(1)
+  cells = List.filled_by(30, _ => List.filled_by(30, _ => {
+    matches = rng.between(500, 5_000)
+    wins = rng.between(matches * 3 / 10, matches * 7 / 10)
+    (Fraction(wins, matches), Fraction(matches - wins, matches))
+  }))
+
+  game = Game(names(30), names(30), cells)
+  row = exposure_of(game, :row, Mixture.even(30))
+  column = exposure_of(game, :column, Mixture.even(30))
+  expect row.safe_payoff.add(column.safe_payoff) == Fraction(1)
+}
