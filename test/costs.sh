@@ -24,4 +24,12 @@ for parts in '1, 1' '1, 3' '3, 2'; do
   done
 done
 
+# One choice's denominators don't add to the work on another's payoffs.
+for seed in 1 2; do
+  for count in 1 3 8; do
+    at_most 2 "solve_rates(8, $count, :own, $seed)" "solve_rates(8, $count, :same, $seed)"
+    at_most 2 "measure_rates(16, $count, :own, $seed)" "measure_rates(16, $count, :same, $seed)"
+  done
+done
+
 exit $status

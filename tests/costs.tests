@@ -1,7 +1,7 @@
 // The calls whose work test/costs.sh compares.
-import equilibria { solve }
+import equilibria { Fraction, Game, Mixture, exposure_of, solve }
 import random
-import ./larger_games { game_by }
+import ./larger_games { game_by, names }
 
 // The order in which a player's bids are listed.
 pub type Order = rising | falling | shuffled
@@ -29,4 +29,33 @@ fn bids(highest: Size, parts: Int, order: Order, edit rng: random.Rng) -> List<I
   }
 
   all
+}
+
+// Whether each of a player's choices has the same denominators as the others, or its own.
+pub type Denominators = same | own
+
+pub fn solve_rates(size: Size, per_choice: Size, denominators: Denominators, seed: Int) {
+  _ = solve(rates(size, per_choice, denominators, seed))
+}
+
+pub fn measure_rates(size: Size, per_choice: Size, denominators: Denominators, seed: Int) {
+  game = rates(size, per_choice, denominators, seed)
+  _ = exposure_of(game, :row, Mixture.even(size))
+  _ = exposure_of(game, :column, Mixture.even(size))
+}
+
+// Draws payoffs from -1 to 1. Each choice's payoffs have `per_choice` denominators, which are near
+// a million, so a seed draws nearly the same values whatever they are.
+fn rates(size: Size, per_choice: Size, denominators: Denominators, seed: Int) -> Game {
+  var rng = random.new(seed)
+  step = if denominators is :own { per_choice } else { 0 }
+  cells = List.filled_by(size, i => List.filled_by(size, j => {
+    (rate(i * step + j % per_choice, edit rng), rate(j * step + i % per_choice, edit rng))
+  }))
+
+  Game(names(size), names(size), cells) catch error { panic("{error}") }
+}
+
+fn rate(offset: Int, edit rng: random.Rng) -> Fraction {
+  Fraction(rng.between(-1_000_000, 1_000_000), 1_000_000 + offset)
 }

@@ -7,7 +7,7 @@ pub fn game_by(rows: Size, columns: Size, cell: fn(Int, Int) -> (Int, Int)) -> G
   Game.of_ints(names(rows), names(columns), cells) catch error { panic("{error}") }
 }
 
-fn names(count: Size) -> List<Text> { List.filled_by(count, at => "{at}") }
+pub fn names(count: Size) -> List<Text> { List.filled_by(count, at => "{at}") }
 
 pub fn complete_list(game: Game) -> List<Equilibrium> {
   :complete(list) = solve(game).equilibria else panic("the list should be complete")
