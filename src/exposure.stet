@@ -2,6 +2,7 @@
 import big { Integer }
 import ./assessment { find_largest }
 import ./fraction { Fraction }
+import ./lines { lines_of }
 import ./mixture { Mixture, in_proportion }
 import ./payoffs { Payoffs, average_is_at_most, value_at, weigh, weighted_sum }
 import ./tableau { Tableau }
@@ -63,14 +64,16 @@ fn earned_against(payoffs: Payoffs, own: Mixture, reply: Int) -> Integer {
 // Returns the player's safest mixture, and the opponent's mixture that holds the player's best
 // reply to the least. If that's v, the opponent's mixture divided by v is the point of the
 // Tableau's region whose weights have the largest sum, and the player's is in proportion to the
-// lines' prices.
+// lines' prices, times their limits.
 fn propose_minimax(payoffs: Payoffs) -> (Mixture, Mixture) {
-  lift = payoffs.lift()
-  lines = payoffs.amounts.map(line => line.map(amount => Whole(amount.add(lift))))
+  lines = lines_of(payoffs.amounts, payoffs.scale)
   var tableau = Tableau(lines, List.filled(payoffs.opponent_size, Whole.small(1)))
   _ = tableau.maximize()
+  prices = tableau.prices()
   (
-    in_proportion(tableau.prices().map(price => price.to_integer())),
+    in_proportion(
+      List.filled_by(lines.size, i => prices[i].to_integer().mul(lines[i].limit.to_integer()))
+    ),
     in_proportion(tableau.corner().weights.map(weight => weight.to_integer())),
   )
 }

@@ -29,19 +29,6 @@ pub fn Payoffs.new(lines: [List<Fraction>]) -> Payoffs {
 // Returns how many choices the player has.
 pub fn Payoffs.size(self) -> Size { @amounts.size }
 
-// Returns what to add to every amount so that the least is 1, as a Tableau needs positive numbers.
-// Adding the same to each changes nobody's best replies.
-pub fn Payoffs.lift(self) -> Integer {
-  var least = copy @amounts[0][0]
-  for line in @amounts {
-    for amount in line {
-      if amount.compare(least) < 0 { least = amount }
-    }
-  }
-
-  least.neg().add_int(1)
-}
-
 // Returns what each of the player's choices earns against the opponent's mixture.
 pub fn Payoffs.earnings(self, opposing: Mixture) -> List<Integer> {
   require opposing.size() == @opponent_size

@@ -4,12 +4,12 @@
 // Most sets of choices can't be in use, so the search doesn't try them all. In an extreme
 // equilibrium, each mixture is a corner of the region that the other player's payoffs make. So it
 // visits the corners for one player, the *leader*, and at each of them looks for the mixtures of
-// the
-// *follower's* best replies that would keep the leader there.
+// the *follower's* best replies that would keep the leader there.
 import big { Integer }
 import ./dominance { Reduction }
 import ./fraction { Fraction }
 import ./game { Game, payoffs_of }
+import ./lines { Line, lines_of }
 import ./mixture { Mixture, in_proportion }
 import ./payoffs { Payoffs }
 import ./tableau { Corner, Tableau }
@@ -19,7 +19,7 @@ import ./whole { Whole }
 type Side {
   size: Size,  // This counts the removed choices too.
   kept: List<Int>,
-  lines: List<List<Whole>>,  // These are the kept choices' payoffs, made positive.
+  lines: List<Line>,  // These are the kept choices' payoffs.
 }
 
 // Returns the row player's and the column player's mixture in each extreme equilibrium.
@@ -59,26 +59,28 @@ fn search(leader: Side, follower: Side) -> List<(Mixture, Mixture)> {
 }
 
 // Returns the extreme mixtures of `replies` to which each of the leader's choices in use is a best
-// reply. No line is ever above 1, so theirs are all tight just where they add up to their count.
+// reply. No line is ever above its limit, so theirs are all tight just where their sum is.
 fn answers(leader: Side, in_use: [Int], replies: [Int]) -> List<Corner> {
-  var goal = List.filled(replies.size, Whole.small(0))
+  var goal = List.filled(replies.size, Whole.small(0)), limit = Whole.small(0)
   for choice in in_use {
-    for at, reply in replies { goal[at] = goal[at].add(leader.lines[choice][reply]) }
+    line = leader.lines[choice]
+    for at, reply in replies { goal[at] = goal[at].add(line.amounts[reply]) }
+    limit = limit.add(line.limit)
   }
 
   // Most sets of choices fail even without the leader's other lines, which is quicker to find out.
-  var trial = Tableau(in_use.map(choice => pick(leader.lines[choice], replies)), goal)
-  if trial.maximize() != Fraction(in_use.size) { return [] }
+  target = Fraction.of_big(limit.to_integer(), Integer.from_int(1))
+  var trial = Tableau(in_use.map(choice => leader.lines[choice].pick(replies)), goal)
+  if trial.maximize() != target { return [] }
 
-  var tableau = Tableau(leader.lines.map(line => pick(line, replies)), goal)
-  if tableau.maximize() != Fraction(in_use.size) { return [] }
+  var tableau = Tableau(leader.lines.map(line => line.pick(replies)), goal)
+  if tableau.maximize() != target { return [] }
   tableau.best_corners().list()
 }
 
 fn Side.new(payoffs: Payoffs, kept: [Int], opposing_kept: [Int]) -> Side {
-  lift = payoffs.lift()
-  lines = kept.map(i => opposing_kept.map(j => Whole(payoffs.amounts[i][j].add(lift))))
-  Side { size: payoffs.size(), kept, lines }
+  amounts = kept.map(choice => pick(payoffs.amounts[choice], opposing_kept))
+  Side { size: payoffs.size(), kept, lines: lines_of(amounts, payoffs.scale) }
 }
 
 // Returns the mixture of `size` choices in which these have these weights, and the rest have none.

@@ -1,16 +1,18 @@
 // The simplex method, in whole numbers, over the region where every weight is at least 0 and
-// `line · weights` is at most 1 for each of some lines of positive numbers.
+// `amounts · weights` is at most the limit, for each of some lines of positive numbers.
 //
 // If the lines are one player's payoffs, a point of the region is one of the opponent's mixtures,
-// scaled. A line is *tight*, which means that it reaches 1, only if it's a best reply to that
-// mixture.
+// scaled. A line is *tight*, which means that it reaches its limit, only if it's a best reply to
+// that mixture.
 import ./fraction { Fraction }
+import ./lines { Line }
 import ./whole { Whole, cross_over, cross_sign }
 
 part corners
 
 // One corner of the region. The variables are numbered with the weights first, and then each line's
-// slack, which is how far it is below 1. The `nonbasic` ones are 0 at this corner. Equation i says:
+// slack, which is how far it is below its limit. The `nonbasic` ones are 0 at this corner. Equation
+// i says:
 //
 //     divisor * basic[i] + the sum of equations[i][j] * nonbasic[j] = the last of equations[i]
 //
@@ -23,11 +25,12 @@ pub type Tableau {
 }
 
 // Starts where every weight is 0. The goal is `goal · weights`.
-pub fn Tableau.new(lines: [List<Whole>], goal: [Whole]) -> Tableau {
+pub fn Tableau.new(lines: [Line], goal: [Whole]) -> Tableau {
   require lines.size > 0
-  require lines.all(line => line.size == goal.size and line.all(amount => amount.sign() > 0))
+  require lines.all(line => line.amounts.size == goal.size and line.limit.sign() > 0)
+  require lines.all(line => line.amounts.all(amount => amount.sign() > 0))
 
-  var equations = lines.map(line => line + [Whole.small(1)])
+  var equations = lines.map(line => line.amounts + [copy line.limit])
   equations.push(goal.map(amount => amount.neg()) + [Whole.small(0)])
   Tableau {
     equations,

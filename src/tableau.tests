@@ -3,7 +3,7 @@ import ./mixture { in_proportion }
 fn wholes(numbers: [Int]) -> List<Whole> { numbers.map(number => Whole.small(number)) }
 
 fn tableau_of(lines: [List<Int>], goal: [Int]) -> Tableau {
-  Tableau(lines.map(line => wholes(line)), wholes(goal))
+  Tableau(lines.map(line => Line { amounts: wholes(line), limit: :small(1) }), wholes(goal))
 }
 
 fn maximum(lines: [List<Int>], goal: [Int]) -> Fraction {

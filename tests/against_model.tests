@@ -33,6 +33,21 @@ fn random_sample(seed: Int, most_choices: Int) -> Sample {
   }
 }
 
+// Returns payoffs from -1 to 1 in twelfths. One choice may pay in halves, and another in thirds.
+fn twelfths_sample(seed: Int) -> Sample {
+  var rng = random.new(seed)
+  (rows, columns) = (rng.between(1, 5), rng.between(1, 5))
+  Sample {
+    row_lines: List.filled_by(rows, _ => twelfths(columns, edit rng)),
+    column_lines: List.filled_by(columns, _ => twelfths(rows, edit rng)),
+  }
+}
+
+fn twelfths(count: Size, edit rng: random.Rng) -> List<Int> {
+  parts = [1, 2, 3, 4, 6, 12][rng.below(6)]
+  List.filled_by(count, _ => rng.between(-parts, parts) * 12 / parts)
+}
+
 // Returns the game whose payoffs are the digits of a number.
 fn numbered_sample(number: Int, base: Int, rows: Int, columns: Int) -> Sample {
   digits = List.filled_by(2 * rows * columns, at => number / base.pow(at) % base)
@@ -54,8 +69,8 @@ fn halfway(a: Odds, b: Odds) -> Odds {
   lowest_terms(List.filled_by(a.size, at => a[at] * b.sum() + b[at] * a.sum()))
 }
 
-fn expect_agreement(sample: Sample) {
-  equilibria = solve(sample.game()).equilibria
+fn expect_agreement(sample: Sample, denominator: Int = 1) {
+  equilibria = solve(sample.game_in(payoff => Fraction(payoff, denominator))).equilibria
   pairs = pairs_of(equilibria.listed())
   expect not pairs.is_empty()
   expect pairs.sorted() == extreme_equilibria(sample.row_lines, sample.column_lines).sorted()
@@ -81,6 +96,10 @@ test "every 2 by 3 and 3 by 2 game with payoffs of 0 and 1 agrees" {
 }
 
 test "random games of up to 6 by 6 agree" (seed: Int) { expect_agreement(random_sample(seed, 6)) }
+
+test "games whose choices have unlike denominators agree" (seed: Int) {
+  expect_agreement(twelfths_sample(seed), 12)
+}
 
 // This relies on no theory of extreme equilibria, which the plain solver shares with the package.
 test "trying mixtures one by one finds nothing that a complete list lacks" (seed: Int) {
