@@ -44,6 +44,17 @@ test "a number of any length is read" {
   expect Fraction.parse(text).map(fraction => "{fraction}") == text
 }
 
+test "a decimal of any length is read" {
+  zeros = "0".repeat(6_000)
+  expect Fraction.parse("0.{zeros}1").map(fraction => "{fraction}") == "1/1{zeros}0"
+}
+
+test "a fraction's parts may be too large for a float, as long as its value isn't" {
+  huge = Integer.from_int(10).pow(400)
+  expect Fraction.of_big(huge, huge.mul_int(4).add_int(1)).to_float() == 0.25
+  expect Fraction.of_big(huge, Integer.from_int(3)).to_float() is none
+}
+
 type NonZero = Int where it != 0
 
 test "a fraction reads back from its text" (top: Int, bottom: NonZero) {
