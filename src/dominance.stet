@@ -41,6 +41,7 @@ pub fn reduce(game: Game) -> Reduction {
   var row_marks = Bookmarks(payoffs_of(game, :row))
   var column_marks = Bookmarks(payoffs_of(game, :column))
   loop {
+    // The prover can find these by itself, but they show what each turn keeps true.
     invariant loses_no_equilibrium(game, rows, columns)
     invariant is_left(rows, :row, removed) and is_left(columns, :column, removed)
     invariant are_outclassed(game, removed)
