@@ -50,11 +50,11 @@ A player is `:row` or `:column`. A choice is its position in that player's list,
 The equilibria come as `:complete(list)` if the game has no others. Ties in the table can give a game infinitely many, and then they come as `:incomplete(list)`. That list has all the extreme ones, and each of the rest is a blend of some of them. If two listed equilibria have the same mixture for one player, any blend of the two is an equilibrium.
 
 ## Size
-There's no limit, but the time grows exponentially with the choices that are left after removal, mostly those of the player who has fewer. With random payoffs below 100, a 12 by 12 game took 0.04 s, 15 by 15 took half a second, and 18 by 18 or 19 by 19 took 20 to 40 s. Payoffs up to a million took five times as long at 15 by 15. An 8 by 300 game took 2 s. The list itself can be long too: an n by n game may have 2^n - 1 equilibria, or more. Ties make it longer, and an 8 by 50 game with payoffs of 0 and 1 had 49,000. A choice that ever ties with its better, or that only a mixture beats, isn't removed, so auctions and price wars are usually searched in full.
+There's no limit, but the time grows exponentially with the choices that are left after removal, mostly those of the player who has fewer. With random payoffs below 100, a 12 by 12 game took 0.04 s, 15 by 15 took half a second, and 18 by 18 or 19 by 19 took 20 to 40 s. Payoffs up to a million took five times as long at 15 by 15. An 8 by 300 game took 2 s. The list itself can be long too: an n by n game may have 2^n - 1 equilibria, or more. Ties make it longer, and an 8 by 50 game with payoffs of 0 and 1 had 49,000. A choice that is worse except for a tie, or that only a mixture beats, isn't removed, so auctions and price wars are usually searched in full.
 
 The rest isn't exponential in practice:
-- Removing choices takes about cubic time at worst. A 1,000 by 1,000 game that loses one choice at a time took 5 s.
-- `exposure_of` took 2 s at 100 by 100 with payoffs below 100, and a minute at 200 by 200.
+- Removing choices takes about cubic time. A 1,000 by 1,000 game that loses one choice at a time took 5 s.
+- `exposure_of` took a second at 100 by 100 with payoffs below 100, and half a minute at 200 by 200.
 - Payoffs with many different denominators make the numbers longer. With win rates out of up to 5,000 matches, solving took about a second at 14 by 14, and `exposure_of` took 2 s at 40 by 40. A `Game` stores each player's payoffs over one denominator, so tens of thousands of different ones are costly: a 300 by 300 table of i²/(1 + i² + j²) took 1.8 GB.
 
 ## What's proved
