@@ -1,9 +1,7 @@
 # Notes
 
 ## Open questions about the spec
-- **Does any tie stop a list from being called complete?** We read "may hide further equilibria" as "unless they have been ruled out". The search settles it, so a table whose ties hide nothing still gets a complete list.
-- **Is a choice "outclassed" if only a mixture of others beats it?** We say no: one other choice has to pay strictly more against everything the opponent has left. That never changes the equilibria, but it can decide whether a game is solved in practice. The traveler's dilemma keeps all its choices, so it takes half a minute with 20 of them, and is out of reach with its usual 99. Counting mixtures would leave one choice each, but `outclassed_by` would have to be a mixture.
-- **Is a "proposed mixture" one player's, or one for each player?** Both can be measured. For a pair, the measure is what each player would gain by switching. For one mixture, it's how far its worst case falls below the best worst case that any mixture has.
+None.
 
 ## Rules that must always hold
 1. A mixture's probabilities are never negative, and add up to exactly one.
@@ -11,11 +9,18 @@
 3. If the list is called complete, the game has no other equilibrium.
 4. A choice is removed only if it's always worse than another, so removing it never loses an equilibrium.
 5. Every payoff, and every measure of how much a mixture could be exploited, is exact. Nothing is rounded, and nothing overflows.
-6. Every game gets at least one equilibrium, and none is listed twice.
+6. Every game gets at least one equilibrium, whatever the limit, and none is listed twice.
+7. A search that stopped early is never called complete, and one that finished gives the same answer as solving with no limit.
+8. More steps never lose an equilibrium that fewer steps listed.
+9. The same game and the same limit always give the same answer, however the limit is split up.
 
 ## Other rules that a user would notice
+- Ties that hide nothing still give a complete list.
+- Only a single choice can outclass another, by paying strictly more against everything that the opponent has left. A choice that only a mixture beats is kept.
 - Each player needs at least one choice, and no two of one player's choices may have the same name.
-- Equilibria that use fewer choices come first, and then those whose choices come earlier, the row player's before the column player's.
+- Equilibria that use fewer choices come first, and then those whose choices come earlier, the row player's before the column player's. Those that use just the same choices come in the order in which the search reaches them. A stopped list is the finished one with some left out, in the same order.
+- If a game has no pure equilibrium, the mixed one that a limit of 0 lists may be any of the finished list's, and needn't be its first.
+- A negative limit is refused when continuing too, even if the search has finished, and the refusal changes nothing.
 - The players take turns to remove choices, starting with the row player. The choice that's named as better may itself be removed later.
 - If several replies are equally good, or equally harmful, the first is named.
 - A mixture with the wrong number of probabilities makes `assess` or `exposure_of` fail with `WrongSize`.
