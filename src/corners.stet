@@ -10,18 +10,25 @@ pub data Corner {
   tight_lines: List<Int>,  // These are in order.
 }
 
+// A walk that can be put aside after any step.
 pub type Corners {
-  pending: List<Tableau>,
+  path: List<Visit>,  // This leads from the starting corner to the one that the walk is at.
   // The other columns' variables stay at 0, since raising one would lower the caller's goal.
   free_columns: List<Int>,
   // Where more lines meet than a corner needs, several tableaus may stand for that one corner.
   seen_ties: Set<List<Int>>,
 }
 
-// Returns each corner where the goal is largest, once. If the goal is all zeros, that's every
-// corner.
+type Visit {
+  tableau: Tableau,
+  is_reported: Bool = false,
+  untried: Size,  // This many of the free columns' edges are left to try, from the last one back.
+}
+
+// Starts a walk over the corners where the goal is largest, from one of them. If the goal is all
+// zeros, that's every corner.
 pub fn Tableau.best_corners(take self) -> Corners {
-  _ = @maximize()
+  require @steepest_column() is none
 
   // The search's height is the sum of the free variables, which is 0 only at this corner.
   var free_columns = List<Int>()
@@ -33,25 +40,49 @@ pub fn Tableau.best_corners(take self) -> Corners {
     }
   }
 
-  Corners { pending: [self], free_columns, seen_ties: Set() }
+  start = Visit { tableau: self, untried: free_columns.size }
+  Corners { path: [start], free_columns, seen_ties: Set() }
+}
+
+pub fn Corners.is_finished(self) -> Bool { @path.is_empty() }
+
+// Reports the corner that the walk has reached, tries one of its edges, or goes back from it. Each
+// corner is returned by just one step.
+pub fn Corners.step(edit self) -> Corner? {
+  require not @is_finished()
+
+  edit visit = @path[@path.size - 1]
+  if not visit.is_reported {
+    visit.is_reported = true
+    if visit.tableau.is_tied() {
+      variables = visit.tableau.positive_variables()
+      if @seen_ties.has(variables) { return none }
+      @seen_ties.add(variables)
+    }
+
+    return visit.tableau.corner()
+  }
+
+  if visit.untried == 0 {
+    _ = @path.pop()
+    return none
+  }
+
+  visit.untried -= 1
+  if visit.tableau.child(@free_columns[visit.untried], @free_columns) is some(child) {
+    @path.push(Visit { tableau: child, untried: @free_columns.size })
+  }
+
+  none
 }
 
 pub Corners is Iterator {
   fn next(edit self) -> Corner? {
-    loop {
-      tableau = try @pending.pop()
-      for column in @free_columns {
-        if tableau.child(column, @free_columns) is some(child) { @pending.push(child) }
-      }
-
-      if tableau.is_tied() {
-        variables = tableau.positive_variables()
-        if @seen_ties.has(variables) { continue }
-        @seen_ties.add(variables)
-      }
-
-      return tableau.corner()
+    while not @is_finished() {
+      if @step() is some(corner) { return corner }
     }
+
+    none
   }
 }
 

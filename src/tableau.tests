@@ -21,7 +21,9 @@ test "lines that meet at one corner don't stop the climb" {
 
 // Each corner is shown as its weights' shares, and then its tight lines.
 fn best_corners(lines: [List<Int>], goal: [Int]) -> List<Text> {
-  shown = tableau_of(lines, goal).best_corners().map(corner => {
+  var tableau = tableau_of(lines, goal)
+  _ = tableau.maximize()
+  shown = tableau.best_corners().map(corner => {
     if corner.tight_lines.is_empty() { return "origin" }
     "{in_proportion(corner.weights.map(weight => weight.to_integer()))} {corner.tight_lines}"
   })
