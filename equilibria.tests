@@ -119,3 +119,9 @@ test "a tie for just one player can leave a complete list of two" {
   expect solved(game_of([[(0, 1), (1, 2), (1, 0)], [(0, 1), (0, 0), (0, 2)]]))
     == ["[1, 0] [0, 1, 0] 1 2", "[1/2, 1/2] [1, 0, 0] 0 1", "complete"]
 }
+
+test "equilibria that use just the same choices keep the order in which they're reached" {
+  lines = solved(game_of([[(3, 0), (0, 0)], [(2, 1), (2, 1)], [(0, 0), (3, 0)]]))
+  expect lines.filter(line => line.starts_with("[0, 1, 0]"))
+    == ["[0, 1, 0] [1/3, 2/3] 2 1", "[0, 1, 0] [2/3, 1/3] 2 1"]
+}

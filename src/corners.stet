@@ -76,16 +76,6 @@ pub fn Corners.step(edit self) -> Corner? {
   none
 }
 
-pub Corners is Iterator {
-  fn next(edit self) -> Corner? {
-    while not @is_finished() {
-      if @step() is some(corner) { return corner }
-    }
-
-    none
-  }
-}
-
 // Returns the neighbor along a column's edge, if its downhill step leads back here. That step
 // raises the lowest-numbered variable that would reduce the height.
 fn Tableau.child(self, column: Int, free_columns: [Int]) -> Tableau? {

@@ -12,7 +12,7 @@ import ./game { Game, payoffs_of }
 import ./lines { Line, lines_of }
 import ./mixture { Mixture, in_proportion }
 import ./payoffs { Payoffs }
-import ./tableau { Corner, Tableau }
+import ./tableau { Corner, Corners, Tableau }
 import ./whole { Whole }
 
 // One player's part of the game, once the outclassed choices are gone.
@@ -22,60 +22,115 @@ type Side {
   lines: List<Line>,  // These are the kept choices' payoffs.
 }
 
-// Returns the row player's and the column player's mixture in each extreme equilibrium.
-pub fn extreme_equilibria(game: Game, reduction: Reduction) -> List<(Mixture, Mixture)> {
-  rows = positions(reduction.kept_rows, is_kept => is_kept)
-  columns = positions(reduction.kept_columns, is_kept => is_kept)
-  row_side = Side(payoffs_of(game, :row), rows, columns)
-  column_side = Side(payoffs_of(game, :column), columns, rows)
-
-  // The player with fewer choices tends to have far fewer corners.
-  if rows.size <= columns.size {
-    search(row_side, column_side)
-  } else {
-    search(column_side, row_side).map(((column, row)) => (row, column))
-  }
+// A search that can be put aside after any step.
+pub type Search {
+  leader: Side,
+  follower: Side,
+  is_row_leading: Bool,
+  corners: Corners,  // These are the leader's. They wait while there are answers to look for.
+  answers: Answers? = none,
 }
 
-fn search(leader: Side, follower: Side) -> List<(Mixture, Mixture)> {
-  var found = List<(Mixture, Mixture)>()
-  no_goal = List.filled(leader.kept.size, Whole.small(0))
-  for corner in Tableau(follower.lines, no_goal).best_corners() {
-    in_use = positions(corner.weights, weight => not weight.is_zero())
-    if in_use.is_empty() { continue }
+// The search, at one of the leader's corners, for the extreme mixtures of its tight lines to which
+// each of the leader's choices in use is a best reply. No line is ever above its limit, so theirs
+// are all tight just where their sum is. That sum is the goal, and its limit is the target.
+type Answers { corner: Corner, goal: List<Whole>, target: Fraction, stage: Stage }
 
-    replies = corner.tight_lines
-    for answer in answers(leader, in_use, replies) {
-      found.push(
-        (
-          mixture_of(leader.size, leader.kept, corner.weights),
-          mixture_of(follower.size, pick(follower.kept, replies), answer.weights),
-        )
-      )
-    }
+type Stage =
+  // Most sets of choices fail even without the leader's other lines, which is quicker to find out.
+  | trial(Tableau)
+  | climb(Tableau)
+  | walk(Corners)
+  | over
+
+// Returns the row player's and the column player's mixture in each extreme equilibrium.
+pub fn extreme_equilibria(game: Game, reduction: Reduction) -> List<(Mixture, Mixture)> {
+  var search = Search(game, reduction), found = List<(Mixture, Mixture)>()
+  while not search.is_finished() {
+    if search.step() is some(pair) { found.push(pair) }
   }
 
   found
 }
 
-// Returns the extreme mixtures of `replies` to which each of the leader's choices in use is a best
-// reply. No line is ever above its limit, so theirs are all tight just where their sum is.
-fn answers(leader: Side, in_use: [Int], replies: [Int]) -> List<Corner> {
-  var goal = List.filled(replies.size, Whole.small(0)), limit = Whole.small(0)
-  for choice in in_use {
-    line = leader.lines[choice]
-    for at, reply in replies { goal[at] = goal[at].add(line.amounts[reply]) }
+pub fn Search.new(game: Game, reduction: Reduction) -> Search {
+  rows = positions(reduction.kept_rows, is_kept => is_kept)
+  columns = positions(reduction.kept_columns, is_kept => is_kept)
+  var leader = Side(payoffs_of(game, :row), rows, columns)
+  var follower = Side(payoffs_of(game, :column), columns, rows)
+
+  // The player with fewer choices tends to have far fewer corners.
+  is_row_leading = rows.size <= columns.size
+  if not is_row_leading { swap(edit leader, edit follower) }
+
+  no_goal = List.filled(leader.kept.size, Whole.small(0))
+  corners = Tableau(follower.lines, no_goal).best_corners()
+  Search { leader, follower, is_row_leading, corners }
+}
+
+pub fn Search.is_finished(self) -> Bool { @answers is none and @corners.is_finished() }
+
+// Does a few passes' work over one Tableau, with at most one pivot. Each extreme equilibrium is
+// returned by just one step, as the row player's and the column player's mixture.
+pub fn Search.step(edit self) -> (Mixture, Mixture)? {
+  require not @is_finished()
+
+  edit answers = @answers else {
+    @answers = Answers.at(try @corners.step(), @leader)
+    return none
+  }
+
+  if answers.stage is :over {
+    @answers = none
+    return none
+  }
+
+  answer = try answers.step(@leader)
+  replies = pick(@follower.kept, answers.corner.tight_lines)
+  leading = mixture_of(@leader.size, @leader.kept, answers.corner.weights)
+  following = mixture_of(@follower.size, replies, answer.weights)
+  if @is_row_leading { (leading, following) } else { (following, leading) }
+}
+
+// Returns none at the corner where no choice is in use, which isn't a mixture.
+fn Answers.at(take corner: Corner, leader: Side) -> Answers? {
+  in_use = positions(corner.weights, weight => not weight.is_zero())
+  if in_use.is_empty() { return none }
+
+  lines = in_use.map(choice => leader.lines[choice].pick(corner.tight_lines))
+  var goal = List.filled(corner.tight_lines.size, Whole.small(0)), limit = Whole.small(0)
+  for line in lines {
+    for at, amount in line.amounts { goal[at] = goal[at].add(amount) }
     limit = limit.add(line.limit)
   }
 
-  // Most sets of choices fail even without the leader's other lines, which is quicker to find out.
   target = Fraction.of_big(limit.to_integer(), Integer.from_int(1))
-  var trial = Tableau(in_use.map(choice => leader.lines[choice].pick(replies)), goal)
-  if trial.maximize() != target { return [] }
+  trial = Tableau(lines, goal)
+  Answers { corner, goal, target, stage: :trial(trial) }
+}
 
-  var tableau = Tableau(leader.lines.map(line => line.pick(replies)), goal)
-  if tableau.maximize() != target { return [] }
-  tableau.best_corners().list()
+fn Answers.step(edit self, leader: Side) -> Corner? {
+  match edit @stage {
+    :trial(tableau) => {
+      if tableau.climb() { return none }
+      @stage = if tableau.goal_value() == @target {
+        :climb(Tableau(leader.lines.map(line => line.pick(@corner.tight_lines)), @goal))
+      } else {
+        :over
+      }
+    }
+    :climb(tableau) => {
+      if tableau.climb() { return none }
+      @stage = if tableau.goal_value() == @target { :walk(tableau.best_corners()) } else { :over }
+    }
+    :walk(corners) => {
+      if not corners.is_finished() { return corners.step() }
+      @stage = :over
+    }
+    :over => {}
+  }
+
+  none
 }
 
 fn Side.new(payoffs: Payoffs, kept: [Int], opposing_kept: [Int]) -> Side {

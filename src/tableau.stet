@@ -42,7 +42,18 @@ pub fn Tableau.new(lines: [Line], goal: [Whole]) -> Tableau {
 
 // Moves to a corner where the goal is largest, and returns the goal's value there.
 pub fn Tableau.maximize(edit self) -> Fraction {
-  while @steepest_column() is some(column) { @pivot(@limiting_row(column), column) }
+  while @climb() {}
+  @goal_value()
+}
+
+// Moves along one edge toward a larger goal. Returns false if the goal is already largest.
+pub fn Tableau.climb(edit self) -> Bool {
+  column = @steepest_column() else return false
+  @pivot(@limiting_row(column), column)
+  true
+}
+
+pub fn Tableau.goal_value(self) -> Fraction {
   Fraction.of_big(@goal()[@nonbasic.size].to_integer(), @divisor.to_integer())
 }
 

@@ -23,7 +23,12 @@ test "lines that meet at one corner don't stop the climb" {
 fn best_corners(lines: [List<Int>], goal: [Int]) -> List<Text> {
   var tableau = tableau_of(lines, goal)
   _ = tableau.maximize()
-  shown = tableau.best_corners().map(corner => {
+  var walk = tableau.best_corners(), corners = List<Corner>()
+  while not walk.is_finished() {
+    if walk.step() is some(corner) { corners.push(corner) }
+  }
+
+  shown = corners.map(corner => {
     if corner.tight_lines.is_empty() { return "origin" }
     "{in_proportion(corner.weights.map(weight => weight.to_integer()))} {corner.tight_lines}"
   })
