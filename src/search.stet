@@ -12,7 +12,7 @@ import ./game { Game, payoffs_of }
 import ./lines { Line, lines_of }
 import ./mixture { Mixture, in_proportion }
 import ./payoffs { Payoffs }
-import ./tableau { Corner, Corners, Tableau }
+import ./tableau { Corner, Corners, Tableau, paired_corners }
 import ./whole { Whole }
 
 // One player's part of the game, once the outclassed choices are gone.
@@ -63,8 +63,7 @@ pub fn Search.new(game: Game, reduction: Reduction) -> Search {
   is_row_leading = rows.size <= columns.size
   if not is_row_leading { swap(edit leader, edit follower) }
 
-  no_goal = List.filled(leader.kept.size, Whole.small(0))
-  corners = Tableau(follower.lines, no_goal).best_corners()
+  corners = Tableau.without_goal(follower.lines).best_corners()
   Search { leader, follower, is_row_leading, corners }
 }
 
@@ -87,8 +86,22 @@ pub fn Search.step(edit self) -> (Mixture, Mixture)? {
 
   answer = try answers.step(@leader)
   replies = pick(@follower.kept, answers.corner.tight_lines)
-  leading = mixture_of(@leader.size, @leader.kept, answers.corner.weights)
-  following = mixture_of(@follower.size, replies, answer.weights)
+  @row_first(
+    mixture_of(@leader.size, @leader.kept, answers.corner.weights),
+    mixture_of(@follower.size, replies, answer.weights),
+  )
+}
+
+// Returns one of the equilibria that the steps will reach, without taking any.
+pub fn Search.any_equilibrium(self) -> (Mixture, Mixture) {
+  (leading, following) = paired_corners(@leader.lines, @follower.lines)
+  @row_first(
+    mixture_of(@leader.size, @leader.kept, leading.weights),
+    mixture_of(@follower.size, @follower.kept, following.weights),
+  )
+}
+
+fn Search.row_first(self, take leading: Mixture, take following: Mixture) -> (Mixture, Mixture) {
   if @is_row_leading { (leading, following) } else { (following, leading) }
 }
 

@@ -8,7 +8,7 @@ import ./fraction { Fraction }
 import ./lines { Line }
 import ./whole { Whole, cross_over, cross_sign }
 
-part corners
+part corners, pairing
 
 // One corner of the region. The variables are numbered with the weights first, and then each line's
 // slack, which is how far it is below its limit. The `nonbasic` ones are 0 at this corner. Equation
@@ -38,6 +38,13 @@ pub fn Tableau.new(lines: [Line], goal: [Whole]) -> Tableau {
     basic: List.filled_by(lines.size, line => goal.size + line),
     nonbasic: List.filled_by(goal.size, weight => weight),
   }
+}
+
+// Starts where every weight is 0, with a goal that's the same everywhere.
+pub fn Tableau.without_goal(lines: [Line]) -> Tableau {
+  require lines.size > 0
+
+  Tableau(lines, List.filled(lines[0].amounts.size, Whole.small(0)))
 }
 
 // Moves to a corner where the goal is largest, and returns the goal's value there.
