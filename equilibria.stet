@@ -4,15 +4,14 @@
 pub module
 
 import ./src/assessment { check_size, is_exact, is_stable, outlook }
+import ./src/attempt { begin, check_limit }
 import ./src/dominance { are_outclassed, is_unused, leaves_none_outclassed, reduce }
 import ./src/exposure { is_safe_payoff, is_worst_case, measure }
 import ./src/fraction
 import ./src/game { payoffs_of }
 import ./src/mixture
 import ./src/search { extreme_equilibria }
-import ./src/solution {
-  classify, confirm, is_plausible, is_right, lists_one_twice, share_a_mixture,
-}
+import ./src/solution { conclude, confirm, is_right, lists_one_twice, share_a_mixture }
 
 pub type Fraction = fraction.Fraction
 pub type Mixture = mixture.Mixture
@@ -23,6 +22,10 @@ pub type GameError = game.GameError
 pub type Solution = solution.Solution
 pub type Equilibria = solution.Equilibria
 pub type Equilibrium = solution.Equilibrium
+pub type Attempt = attempt.Attempt
+pub type Outcome = attempt.Outcome
+pub type Findings = solution.Findings
+pub type NegativeLimit = attempt.NegativeLimit
 pub type Removal = dominance.Removal
 pub type Assessment = assessment.Assessment
 pub type Outlook = assessment.Outlook
@@ -49,15 +52,18 @@ pub fn solve(game: Game) -> Solution {
   }
 
   reduction = reduce(game)
-  var pairs = extreme_equilibria(game, reduction)
-  pairs.sort_by(((row, column)) => {
-    (rows, columns) = (row.choices_in_use(), column.choices_in_use())
-    (rows.size + columns.size, rows, columns)
-  })
+  extremes = extreme_equilibria(game, reduction).map(((row, column)) => confirm(game, row, column))
+  conclude(game, extremes, reduction.removed)
+}
 
-  equilibria = classify(pairs.map(((row, column)) => confirm(game, row, column)))
-  if not is_plausible(game, equilibria) { panic("the search finds each extreme equilibrium once") }
-  Solution { equilibria, removed: reduction.removed }
+// Removes the outclassed choices, and finds every pure equilibrium, or a mixed one if there's none.
+// Then it searches for the rest, for at most `limit` steps. Read the answer with `outcome`, and go
+// on with `resume`.
+pub fn solve_within(game: Game, limit: Int) -> Attempt fails NegativeLimit {
+  check_limit(limit)
+  var attempt = begin(game)
+  attempt.resume(limit)
+  attempt
 }
 
 // Measures how much each player could exploit the other's mixture.

@@ -27,6 +27,14 @@ pub data Solution {
   removed: List<Removal>,  // These are in the order in which they were removed.
 }
 
+// What a search had found when it stopped early.
+pub data Findings {
+  // This is the finished list, perhaps with some left out. It isn't empty.
+  so_far: List<Equilibrium>,
+  removed: List<Removal>,
+  is_known_infinite: Bool,  // If this is false, the game may still have infinitely many equilibria.
+}
+
 // Returns the equilibria that are listed, whether or not the game has others.
 pub fn Equilibria.listed(self) -> [Equilibrium] {
   match self {
@@ -48,6 +56,34 @@ pub fn confirm(game: Game, row: Mixture, column: Mixture) -> Equilibrium {
   Equilibrium { row, column, row_payoff: row_outlook.payoff, column_payoff: column_outlook.payoff }
 }
 
+// Makes the answer from all the extreme equilibria, in the order in which the search reached them.
+pub fn conclude(
+  game: Game,
+  take extremes: List<Equilibrium>,
+  take removed: List<Removal>,
+) -> Solution {
+  put_in_order(edit extremes)
+  equilibria = classify(extremes)
+  if not is_plausible(game, equilibria) { panic("the search finds each extreme equilibrium once") }
+  Solution { equilibria, removed }
+}
+
+// Makes the answer from some of the extreme equilibria.
+pub fn sum_up(take so_far: List<Equilibrium>, take removed: List<Removal>) -> Findings {
+  put_in_order(edit so_far)
+  if has_one_twice(so_far) { panic("the search finds each extreme equilibrium once") }
+  is_known_infinite = has_shared_mixture(so_far)
+  Findings { so_far, removed, is_known_infinite }
+}
+
+// Equilibria that use just the same choices stay in the order that they had.
+fn put_in_order(edit list: [Equilibrium]) {
+  list.sort_by(found => {
+    (rows, columns) = (found.row.choices_in_use(), found.column.choices_in_use())
+    (rows.size + columns.size, rows, columns)
+  })
+}
+
 // Says whether a game's extreme equilibria are all that it has. If two of them have the same
 // mixture for one player, every blend of the other's two mixtures makes an equilibrium too. And
 // every equilibrium that isn't extreme is a blend of extreme ones that are linked in that way.
@@ -55,13 +91,7 @@ pub fn classify(take extremes: List<Equilibrium>) -> Equilibria {
   claim identical(result.listed(), old extremes)
   claim (result is :incomplete(_)) == share_a_mixture(old extremes)
 
-  proof mixtures_compare_by_value(extremes)
-  if has_repeat(extremes.map(extreme => extreme.row))
-      or has_repeat(extremes.map(extreme => extreme.column)) {
-    :incomplete(extremes)
-  } else {
-    :complete(extremes)
-  }
+  if has_shared_mixture(extremes) { :incomplete(extremes) } else { :complete(extremes) }
 }
 
 // Returns false for a list that can't be right, because the search lost or repeated something. A
@@ -78,8 +108,7 @@ pub fn is_plausible(game: Game, equilibria: Equilibria) -> Bool {
   claim if equilibria.listed().size % 2 == 1 { result == not lists_one_twice(equilibria.listed()) }
 
   list = equilibria.listed()
-  proof mixtures_compare_by_value(list)
-  if list.is_empty() or has_repeat(list.map(found => (found.row, found.column))) { return false }
+  if list.is_empty() or has_one_twice(list) { return false }
 
   // An isolated equilibrium that uses every best reply is regular (Jansen, 1981), and a game whose
   // equilibria are all regular has an odd number of them.
@@ -95,6 +124,20 @@ fn leaves_out_a_best_reply(payoffs: Payoffs, own: Mixture, opposing: Mixture) ->
   earnings = payoffs.earnings(opposing)
   best = earnings[find_largest(earnings)]
   any choice in 0..earnings.size { own.weights[choice].is_zero() and earnings[choice] == best }
+}
+
+fn has_shared_mixture(list: [Equilibrium]) -> Bool {
+  claim result == share_a_mixture(list)
+
+  proof mixtures_compare_by_value(list)
+  has_repeat(list.map(found => found.row)) or has_repeat(list.map(found => found.column))
+}
+
+fn has_one_twice(list: [Equilibrium]) -> Bool {
+  claim result == lists_one_twice(list)
+
+  proof mixtures_compare_by_value(list)
+  has_repeat(list.map(found => (found.row, found.column)))
 }
 
 fn has_repeat<T: Key + Copy>(items: [T]) -> Bool {
