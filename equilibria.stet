@@ -60,6 +60,12 @@ pub fn solve(game: Game) -> Solution {
 // Then it searches for the rest, for at most `limit` steps. Read the answer with `outcome`, and go
 // on with `resume`.
 pub fn solve_within(game: Game, limit: Int) -> Attempt fails NegativeLimit {
+  claim succeeds == (limit >= 0)
+  claim if succeeds { result.is_for(game) }
+  claim if succeeds {
+    0 <= result.steps <= limit and (result.is_finished() or result.steps == limit)
+  }
+
   check_limit(limit)
   var attempt = begin(game)
   attempt.resume(limit)

@@ -1,10 +1,14 @@
 // Solves a game within a limit on the search's steps.
-import ./dominance { Removal, reduce }
+import ./dominance { Removal, are_outclassed, leaves_none_outclassed, reduce }
 import ./game { Game }
 import ./mixture { Mixture }
-import ./pure { pure_equilibria }
+import ./payoffs { value_at }
+import ./pure { is_pure_equilibrium, pure_equilibria }
 import ./search { Search }
-import ./solution { Equilibrium, Findings, Solution, conclude, confirm, sum_up }
+import ./solution {
+  Equilibrium, Findings, Solution, conclude, confirm, is_right, lists_one_twice, share_a_mixture,
+  sum_up,
+}
 
 // A game that has been solved as far as a limit allowed.
 pub type Attempt {
@@ -14,6 +18,18 @@ pub type Attempt {
   search: Search,
   start: List<Equilibrium>,    // These were found before any step.
   reached: List<Equilibrium>,  // The steps found these, in this order.
+}
+  claim @start.size > 0
+  claim every found in @start { is_right(found, @game) }
+  claim every found in @reached { is_right(found, @game) }
+  claim lists_every_pure_one(@start, @game)
+  claim are_outclassed(@game, @removed) and leaves_none_outclassed(@game, @removed)
+
+pub spec fn Attempt.is_for(self, game: Game) -> Bool { identical(@game, game) }
+
+// Whether an equilibrium is in the list that `outcome` would give.
+pub spec fn Attempt.lists(self, found: Equilibrium) -> Bool {
+  @start.has(found) or @reached.has(found)
 }
 
 pub type Outcome =
@@ -42,15 +58,14 @@ pub fn check_limit(limit: Int) fails NegativeLimit {
 
 // Does the work that no limit covers.
 pub fn begin(game: Game) -> Attempt {
+  claim result.is_for(game) and result.steps == 0
+
   reduction = reduce(game)
   var search = Search(game, reduction)
-  var start = pure_equilibria(game).map(((row, column)) => {
-    confirm(game, Mixture.only(row, game.rows.size), Mixture.only(column, game.columns.size))
-  })
-
+  var start = confirm_pure(game)
   if start.is_empty() {
     (row, column) = search.any_equilibrium()
-    start.push(confirm(game, row, column))
+    start = [confirm(game, row, column)]
   }
 
   // With one choice each there's nothing to search for, so those few steps aren't counted.
@@ -62,8 +77,37 @@ pub fn begin(game: Game) -> Attempt {
   Attempt { steps: 0, game, removed: reduction.removed, search, start, reached }
 }
 
+fn confirm_pure(game: Game) -> List<Equilibrium> {
+  claim lists_every_pure_one(result, game)
+  claim every found in result { is_right(found, game) }
+
+  cells = pure_equilibria(game)
+  list = cells.map(((row, column)) => {
+    confirm(game, Mixture.only(row, game.rows.size), Mixture.only(column, game.columns.size))
+  })
+
+  prove every at, cell in cells {
+    always_makes(list[at].row, cell.0) and always_makes(list[at].column, cell.1)
+  }
+
+  list
+}
+
 // Takes up to `limit` more steps, from where the search stopped.
 pub fn Attempt.resume(edit self, limit: Int) fails NegativeLimit {
+  claim succeeds == (limit >= 0)
+  claim if fails or (old self).is_finished() { identical(self, old self) }
+  claim identical(@game, old @game)
+
+  // It keeps to the limit, and stops short of it only if the search has finished.
+  claim if succeeds { old @steps <= @steps <= old @steps + limit }
+  claim if succeeds { @is_finished() or @steps == old @steps + limit }
+
+  // More steps never lose an equilibrium.
+  claim every found: Equilibrium {
+    if (old self).lists(found) { @lists(found) }
+  }
+
   check_limit(limit)
   for _ in 0..limit {
     if @search.is_finished() { break }
@@ -73,6 +117,9 @@ pub fn Attempt.resume(edit self, limit: Int) fails NegativeLimit {
 }
 
 fn take_step(game: Game, edit search: Search, edit reached: List<Equilibrium>) {
+  claim every found in old reached { reached.has(found) }
+  claim every found in reached { (old reached).has(found) or is_right(found, game) }
+
   if search.step() is some((row, column)) { reached.push(confirm(game, row, column)) }
 }
 
@@ -80,6 +127,18 @@ pub fn Attempt.is_finished(self) -> Bool { @search.is_finished() }
 
 // Returns what's known now. This copies and sorts the list, which `resume` doesn't.
 pub fn Attempt.outcome(self) -> Outcome {
+  claim (result is :finished(_)) == @is_finished()
+  claim every found: Equilibrium { result.listed().has(found) == @lists(found) }
+  claim result.listed().size > 0 and not lists_one_twice(result.listed())
+  claim every found in result.listed() { is_right(found, @game) }
+  claim lists_every_pure_one(result.listed(), @game)
+  claim match result {
+    :finished(solution) => solution.removed == @removed
+      and (solution.equilibria is :incomplete(_)) == share_a_mixture(result.listed())
+    :stopped(findings) => findings.removed == @removed
+      and findings.is_known_infinite == share_a_mixture(result.listed())
+  }
+
   // The rest of the start goes last, since the steps have yet to reach it. So equilibria that use
   // the same choices are already in the order that they'll have in the end.
   reached = Set.of(@reached)
@@ -91,4 +150,20 @@ pub fn Attempt.outcome(self) -> Outcome {
   }
 
   :finished(conclude(@game, @reached, @removed))
+}
+
+pub spec fn lists_every_pure_one(list: [Equilibrium], game: Game) -> Bool {
+  every row: Int {
+    every column: Int {
+      if is_pure_equilibrium(game, row, column) {
+        any found in list {
+          always_makes(found.row, row) and always_makes(found.column, column)
+        }
+      }
+    }
+  }
+}
+
+spec fn always_makes(mixture: Mixture, choice: Int) -> Bool {
+  value_at(mixture.weights, choice) == mixture.total.value()
 }

@@ -46,6 +46,7 @@ pub fn Equilibria.listed(self) -> [Equilibrium] {
 pub fn confirm(game: Game, row: Mixture, column: Mixture) -> Equilibrium {
   require row.size() == game.rows.size, column.size() == game.columns.size
   claim is_right(result, game)
+  claim result.row == row and result.column == column
 
   row_outlook = outlook(payoffs_of(game, :row), row, column)
   column_outlook = outlook(payoffs_of(game, :column), column, row)
@@ -62,6 +63,10 @@ pub fn conclude(
   take extremes: List<Equilibrium>,
   take removed: List<Removal>,
 ) -> Solution {
+  claim is_permutation(result.equilibria.listed(), old extremes) and result.removed == old removed
+  claim result.equilibria.listed().size > 0 and not lists_one_twice(result.equilibria.listed())
+  claim (result.equilibria is :incomplete(_)) == share_a_mixture(result.equilibria.listed())
+
   put_in_order(edit extremes)
   equilibria = classify(extremes)
   if not is_plausible(game, equilibria) { panic("the search finds each extreme equilibrium once") }
@@ -70,6 +75,10 @@ pub fn conclude(
 
 // Makes the answer from some of the extreme equilibria.
 pub fn sum_up(take so_far: List<Equilibrium>, take removed: List<Removal>) -> Findings {
+  claim is_permutation(result.so_far, old so_far) and result.removed == old removed
+  claim not lists_one_twice(result.so_far)
+  claim result.is_known_infinite == share_a_mixture(result.so_far)
+
   put_in_order(edit so_far)
   if has_one_twice(so_far) { panic("the search finds each extreme equilibrium once") }
   is_known_infinite = has_shared_mixture(so_far)
@@ -78,6 +87,8 @@ pub fn sum_up(take so_far: List<Equilibrium>, take removed: List<Removal>) -> Fi
 
 // Equilibria that use just the same choices stay in the order that they had.
 fn put_in_order(edit list: [Equilibrium]) {
+  claim is_permutation(list, old list)
+
   list.sort_by(found => {
     (rows, columns) = (found.row.choices_in_use(), found.column.choices_in_use())
     (rows.size + columns.size, rows, columns)
