@@ -5,13 +5,13 @@ pub module
 
 import ./src/assessment { check_size, is_exact, is_stable, outlook }
 import ./src/attempt { begin, check_limit }
-import ./src/dominance { are_outclassed, is_unused, leaves_none_outclassed, reduce }
+import ./src/dominance { are_outclassed, are_the_removals, is_unused, leaves_none_outclassed }
 import ./src/exposure { is_safe_payoff, is_worst_case, measure }
 import ./src/fraction
 import ./src/game { payoffs_of }
 import ./src/mixture
-import ./src/search { extreme_equilibria }
-import ./src/solution { conclude, confirm, is_right, lists_one_twice, share_a_mixture }
+import ./src/progress { Progress, first, has_one_answer, is_answer }
+import ./src/solution { is_right, lists_one_twice, share_a_mixture }
 
 pub type Fraction = fraction.Fraction
 pub type Mixture = mixture.Mixture
@@ -51,9 +51,23 @@ pub fn solve(game: Game) -> Solution {
     }
   }
 
-  reduction = reduce(game)
-  extremes = extreme_equilibria(game, reduction).map(((row, column)) => confirm(game, row, column))
-  conclude(game, extremes, reduction.removed)
+  // Any search of this game that finishes has this answer.
+  claim every other: Solution {
+    if is_answer(other, game) { identical(other, result) }
+  } by {
+    has_one_answer(game, other, result)
+  }
+
+  var progress = Progress(game)
+  prove first(game) is some(fresh) and identical(fresh, progress)
+  while not progress.is_finished() {
+    invariant progress.is_on_course(game) and are_the_removals(game, progress.removed)
+    invariant every found in progress.reached { is_right(found, game) }
+
+    progress.step(game)
+  }
+
+  progress.solution(game)
 }
 
 // Removes the outclassed choices, and finds every pure equilibrium, or a mixed one if there's none.
@@ -63,13 +77,21 @@ pub fn solve_within(game: Game, limit: Int) -> Attempt fails NegativeLimit {
   claim succeeds == (limit >= 0)
   claim if succeeds { result.is_for(game) }
   claim if succeeds {
-    0 <= result.steps <= limit and (result.is_finished() or result.steps == limit)
+    0 <= result.steps() <= limit and (result.is_finished() or result.steps() == limit)
   }
 
   check_limit(limit)
   var attempt = begin(game)
   attempt.resume(limit)
   attempt
+}
+
+// A search that finished gives the same answer as solving with no limit.
+pub proof fn finishing_is_solving(game: Game, limited: Attempt) {
+  require limited.is_for(game), limited.is_finished()
+  claim if limited.outcome() returns outcome and solve(game) returns unlimited {
+    outcome is :finished(answer) and identical(answer, unlimited)
+  }
 }
 
 // Measures how much each player could exploit the other's mixture.

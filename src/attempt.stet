@@ -1,35 +1,32 @@
 // Solves a game within a limit on the search's steps.
-import ./dominance { Removal, are_outclassed, leaves_none_outclassed, reduce }
+import ./dominance { are_the_removals }
 import ./game { Game }
 import ./mixture { Mixture }
 import ./payoffs { value_at }
 import ./pure { is_pure_equilibrium, pure_equilibria }
-import ./search { Search }
+import ./progress { Progress, first, is_answer }
 import ./solution {
-  Equilibrium, Findings, Solution, conclude, confirm, is_right, lists_one_twice, share_a_mixture,
-  sum_up,
+  Equilibrium, Findings, Solution, confirm, is_right, lists_one_twice, share_a_mixture, sum_up,
 }
 
 // A game that has been solved as far as a limit allowed.
 pub type Attempt {
-  pub readonly steps: Int,  // This is how many have been used in all.
   game: Game,
-  removed: List<Removal>,
-  search: Search,
-  start: List<Equilibrium>,    // These were found before any step.
-  reached: List<Equilibrium>,  // The steps found these, in this order.
+  start: List<Equilibrium>,  // These were found before any step.
+  progress: Progress,
 }
   claim @start.size > 0
   claim every found in @start { is_right(found, @game) }
-  claim every found in @reached { is_right(found, @game) }
+  claim every found in @progress.reached { is_right(found, @game) }
   claim lists_every_pure_one(@start, @game)
-  claim are_outclassed(@game, @removed) and leaves_none_outclassed(@game, @removed)
+  claim are_the_removals(@game, @progress.removed)
+  claim @progress.is_on_course(@game)
 
 pub spec fn Attempt.is_for(self, game: Game) -> Bool { identical(@game, game) }
 
 // Whether an equilibrium is in the list that `outcome` would give.
 pub spec fn Attempt.lists(self, found: Equilibrium) -> Bool {
-  @start.has(found) or @reached.has(found)
+  @start.has(found) or @progress.reached.has(found)
 }
 
 pub type Outcome =
@@ -58,23 +55,17 @@ pub fn check_limit(limit: Int) fails NegativeLimit {
 
 // Does the work that no limit covers.
 pub fn begin(game: Game) -> Attempt {
-  claim result.is_for(game) and result.steps == 0
+  claim result.is_for(game) and result.steps() == 0
 
-  reduction = reduce(game)
-  var search = Search(game, reduction)
+  progress = Progress(game)
+  prove first(game) is some(fresh) and identical(fresh, progress)
   var start = confirm_pure(game)
   if start.is_empty() {
-    (row, column) = search.any_equilibrium()
+    (row, column) = progress.search.any_equilibrium()
     start = [confirm(game, row, column)]
   }
 
-  // With one choice each there's nothing to search for, so those few steps aren't counted.
-  var reached = List<Equilibrium>()
-  if reduction.removed.size == game.rows.size + game.columns.size - 2 {
-    while not search.is_finished() { take_step(game, edit search, edit reached) }
-  }
-
-  Attempt { steps: 0, game, removed: reduction.removed, search, start, reached }
+  Attempt { game, start, progress }
 }
 
 fn confirm_pure(game: Game) -> List<Equilibrium> {
@@ -100,8 +91,8 @@ pub fn Attempt.resume(edit self, limit: Int) fails NegativeLimit {
   claim identical(@game, old @game)
 
   // It keeps to the limit, and stops short of it only if the search has finished.
-  claim if succeeds { old @steps <= @steps <= old @steps + limit }
-  claim if succeeds { @is_finished() or @steps == old @steps + limit }
+  claim if succeeds { (old self).steps() <= @steps() <= (old self).steps() + limit }
+  claim if succeeds { @is_finished() or @steps() == (old self).steps() + limit }
 
   // More steps never lose an equilibrium.
   claim every found: Equilibrium {
@@ -110,20 +101,17 @@ pub fn Attempt.resume(edit self, limit: Int) fails NegativeLimit {
 
   check_limit(limit)
   for _ in 0..limit {
-    if @search.is_finished() { break }
-    take_step(@game, edit @search, edit @reached)
-    @steps += 1
+    invariant @progress.is_on_course(@game)
+
+    if @progress.is_finished() { break }
+    @progress.step(@game)
   }
 }
 
-fn take_step(game: Game, edit search: Search, edit reached: List<Equilibrium>) {
-  claim every found in old reached { reached.has(found) }
-  claim every found in reached { (old reached).has(found) or is_right(found, game) }
+// Returns how many steps have been used in all.
+pub fn Attempt.steps(self) -> Int { @progress.steps }
 
-  if search.step() is some((row, column)) { reached.push(confirm(game, row, column)) }
-}
-
-pub fn Attempt.is_finished(self) -> Bool { @search.is_finished() }
+pub fn Attempt.is_finished(self) -> Bool { @progress.is_finished() }
 
 // Returns what's known now. This copies and sorts the list, which `resume` doesn't.
 pub fn Attempt.outcome(self) -> Outcome {
@@ -132,24 +120,27 @@ pub fn Attempt.outcome(self) -> Outcome {
   claim result.listed().size > 0 and not lists_one_twice(result.listed())
   claim every found in result.listed() { is_right(found, @game) }
   claim lists_every_pure_one(result.listed(), @game)
+  claim if result is :finished(solution) { is_answer(solution, @game) }
   claim match result {
-    :finished(solution) => solution.removed == @removed
+    :finished(solution) => are_the_removals(@game, solution.removed)
       and (solution.equilibria is :incomplete(_)) == share_a_mixture(result.listed())
-    :stopped(findings) => findings.removed == @removed
+    :stopped(findings) => are_the_removals(@game, findings.removed)
       and findings.is_known_infinite == share_a_mixture(result.listed())
   }
 
   // The rest of the start goes last, since the steps have yet to reach it. So equilibria that use
   // the same choices are already in the order that they'll have in the end.
-  reached = Set.of(@reached)
+  reached = Set.of(@progress.reached)
   ahead = @start.filter(found => not reached.has(found))
-  if not @is_finished() { return :stopped(sum_up(@reached + ahead, @removed)) }
+  if not @is_finished() {
+    return :stopped(sum_up(@progress.reached + ahead, @progress.removed))
+  }
 
   if not ahead.is_empty() {
     panic("the search reaches each equilibrium that the start found")
   }
 
-  :finished(conclude(@game, @reached, @removed))
+  :finished(@progress.solution(@game))
 }
 
 pub spec fn lists_every_pure_one(list: [Equilibrium], game: Game) -> Bool {

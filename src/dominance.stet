@@ -162,6 +162,17 @@ pub spec fn keeps_to(mixture: Mixture, kept: [Bool]) -> Bool {
   every choice in 0..kept.size { kept[choice] or value_at(mixture.weights, choice) == 0 }
 }
 
+// Whether just the outclassed choices were removed, and no equilibrium uses one of them.
+pub spec fn are_the_removals(game: Game, removed: [Removal]) -> Bool {
+  are_outclassed(game, removed) and leaves_none_outclassed(game, removed) and every row: Mixture {
+    every column: Mixture {
+      if is_stable(game, row, column) {
+        every removal in removed { is_unused(removal, row, column) }
+      }
+    }
+  }
+}
+
 // Whether each removal was right when it was made.
 pub spec fn are_outclassed(game: Game, removed: [Removal]) -> Bool {
   every at, removal in removed {

@@ -43,16 +43,6 @@ type Stage =
   | walk(Corners)
   | over
 
-// Returns the row player's and the column player's mixture in each extreme equilibrium.
-pub fn extreme_equilibria(game: Game, reduction: Reduction) -> List<(Mixture, Mixture)> {
-  var search = Search(game, reduction), found = List<(Mixture, Mixture)>()
-  while not search.is_finished() {
-    if search.step() is some(pair) { found.push(pair) }
-  }
-
-  found
-}
-
 pub fn Search.new(game: Game, reduction: Reduction) -> Search {
   rows = positions(reduction.kept_rows, is_kept => is_kept)
   columns = positions(reduction.kept_columns, is_kept => is_kept)

@@ -22,7 +22,12 @@ test "the path ends at an equilibrium that the steps reach, whatever the ties" (
       (payoff, if rng.below(4) == 0 { rng.below(values) } else { values - 1 - payoff })
     })))
 
-    reduction = reduce(game)
-    expect extreme_equilibria(game, reduction).has(Search(game, reduction).any_equilibrium())
+    var search = Search(game, reduce(game)), reached = List<(Mixture, Mixture)>()
+    end = search.any_equilibrium()
+    while not search.is_finished() {
+      if search.step() is some(pair) { reached.push(pair) }
+    }
+
+    expect reached.has(end)
   }
 }

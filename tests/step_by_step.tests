@@ -31,7 +31,7 @@ fn expect_steady_progress(game: Game) {
 
   while attempt.outcome() is :stopped(findings) {
     list = findings.so_far
-    expect attempt.steps == limit and not attempt.is_finished()
+    expect attempt.steps() == limit and not attempt.is_finished()
     expect findings.removed == solution.removed
     expect list == all.filter(found => list.has(found))
     expect before.all(found => list.has(found)) and list.size <= before.size + 1
@@ -43,7 +43,7 @@ fn expect_steady_progress(game: Game) {
     limit += 1
   }
 
-  expect attempt.steps == limit and attempt.is_finished()
+  expect attempt.steps() == limit and attempt.is_finished()
   expect attempt.outcome() == :finished(solution)
 }
 
@@ -84,7 +84,7 @@ test "a limit gives the same answer however it's split up" (seed: Int, limits: L
     attempt.resume(limit)
     total += limit
     at_once = solve_within(game, total)
-    expect (attempt.steps, attempt.outcome()) == (at_once.steps, at_once.outcome())
+    expect (attempt.steps(), attempt.outcome()) == (at_once.steps(), at_once.outcome())
   }
 }
 
@@ -93,9 +93,9 @@ test "continuing a copy leaves the original where it was" {
   var original = solve_within(game, 20)
   var other = copy original
   other.resume(1_000_000)
-  expect original.steps == 20 and original.outcome() == solve_within(game, 20).outcome()
+  expect original.steps() == 20 and original.outcome() == solve_within(game, 20).outcome()
   original.resume(1_000_000)
-  expect original.steps == other.steps and original.outcome() == other.outcome()
+  expect original.steps() == other.steps() and original.outcome() == other.outcome()
 }
 
 test "a 50 by 50 game gets an equilibrium at once, with or without ties" {
@@ -107,7 +107,7 @@ test "a 50 by 50 game gets an equilibrium at once, with or without ties" {
   })
 
   attempt = solve_within(game, 1_000)
-  expect attempt.steps == 1_000
+  expect attempt.steps() == 1_000
     and attempt.outcome() is :stopped(findings)
     and not findings.so_far.is_empty()
     and not is_pure(findings.so_far[0])

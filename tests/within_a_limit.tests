@@ -21,7 +21,7 @@ fn pairings(list: [Equilibrium]) -> List<Text> {
 
 test "Opera and Football starts with its pure equilibria, and goes on to the mixed one" {
   var attempt = solve_within(battle_of_the_sexes(), 0)
-  expect attempt.steps == 0 and not findings_of(attempt).is_known_infinite
+  expect attempt.steps() == 0 and not findings_of(attempt).is_known_infinite
   expect shown(findings_of(attempt).so_far) == ["[1, 0] [1, 0] 3 2", "[0, 1] [0, 1] 2 3"]
 
   attempt.resume(1_000_000)
@@ -30,18 +30,18 @@ test "Opera and Football starts with its pure equilibria, and goes on to the mix
   expect shown(solution.equilibria.listed())
     == ["[1, 0] [1, 0] 3 2", "[0, 1] [0, 1] 2 3", "[3/5, 2/5] [2/5, 3/5] 6/5 6/5"]
 
-  steps = attempt.steps
+  steps = attempt.steps()
   attempt.resume(5)
-  expect attempt.steps == steps and attempt.outcome() == :finished(solution)
+  expect attempt.steps() == steps and attempt.outcome() == :finished(solution)
 }
 
 test "a negative limit is refused, and changes nothing" {
   expect solve_within(battle_of_the_sexes(), -1) fails NegativeLimit { limit: -1 }
 
   var attempt = solve_within(battle_of_the_sexes(), each(0, 3, 1_000_000))
-  before = (attempt.steps, attempt.outcome())
+  before = (attempt.steps(), attempt.outcome())
   expect attempt.resume(each(-1, Int.min_value())) fails NegativeLimit { .. }
-  expect (attempt.steps, attempt.outcome()) == before
+  expect (attempt.steps(), attempt.outcome()) == before
 }
 
 expect "{NegativeLimit { limit: -1 }}" == "a limit can't be negative, and this one is -1"
@@ -55,7 +55,7 @@ test "the largest limit can be added to steps that were already used" {
 test "the prisoner's dilemma is finished with no steps" {
   attempt = solve_within(game_of([[(3, 3), (0, 5)], [(5, 0), (1, 1)]]), each(0, 100))
   :finished(solution) = attempt.outcome() else panic("the search should have finished")
-  expect attempt.steps == 0 and solution.equilibria is :complete(_)
+  expect attempt.steps() == 0 and solution.equilibria is :complete(_)
   expect shown(solution.equilibria.listed()) == ["[0, 1] [0, 1] 1 1"]
   expect solution.removed == [
     Removal { player: :row, choice: 0, outclassed_by: 1 },
@@ -70,8 +70,8 @@ test "rock, paper, scissors is stopped until its last step, though its list lack
 
   whole = solve_within(game, 1_000_000)
   expect whole.outcome() is :finished(solution) and solution.equilibria == :complete(list)
-  expect solve_within(game, whole.steps).outcome() == whole.outcome()
-  expect findings_of(solve_within(game, whole.steps - 1)).so_far == list
+  expect solve_within(game, whole.steps()).outcome() == whole.outcome()
+  expect findings_of(solve_within(game, whole.steps() - 1)).so_far == list
 }
 
 test "the traveler's dilemma has both claim the least" {
@@ -114,7 +114,7 @@ test "Colonel Blotto keeps its first equilibrium, and 300 steps and then 700 are
 
   var attempt = solve_within(game, 300)
   attempt.resume(700)
-  expect attempt.steps == 1_000 and findings_of(attempt) == later
+  expect attempt.steps() == 1_000 and findings_of(attempt) == later
 }
 
 // Returns every way to split some troops over three fields.
@@ -135,7 +135,7 @@ test "the limit holds where one mixture has billions of answers" {
 
   attempt = solve_within(game, 1_000)
   later = findings_of(attempt)
-  expect attempt.steps == 1_000 and later.so_far[..40] == start.so_far
+  expect attempt.steps() == 1_000 and later.so_far[..40] == start.so_far
   expect later.so_far.size > 40 and later.is_known_infinite
 }
 
