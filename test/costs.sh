@@ -17,6 +17,15 @@ at_most() {
   fi
 }
 
+# Usage: under MILLIONS CALL. A unit of work is roughly a nanosecond.
+under() {
+  units=$(work "$2")
+  if [ "$units" -gt $(($1 * 1000000)) ]; then
+    echo "$2 takes over $1 million units of work: $units"
+    status=1
+  fi
+}
+
 # Removing choices takes no more than cubic time, so twice the choices take 8 times the work.
 for parts in '1, 1' '1, 3' '3, 2'; do
   for order in rising falling shuffled; do
@@ -30,6 +39,17 @@ for seed in 1 2; do
     at_most 2 "solve_rates(8, $count, :own, $seed)" "solve_rates(8, $count, :same, $seed)"
     at_most 2 "measure_rates(16, $count, :own, $seed)" "measure_rates(16, $count, :same, $seed)"
   done
+done
+
+for kind in indifferent opposed opposed_with_ties hiding; do
+  # At 50 by 50, the start and a thousand steps take under a second.
+  under 1000 "take_steps(:$kind, 1, 1_000)"
+
+  # The work grows about in proportion to the limit.
+  at_most 5 "take_steps(:$kind, 1, 20_000)" "take_steps(:$kind, 1, 5_000)"
+
+  # Going on repeats neither the start nor the earlier steps.
+  at_most 2 "take_steps(:$kind, 5_000, 1)" "take_steps(:$kind, 1, 5_000)"
 done
 
 exit $status

@@ -1,5 +1,5 @@
 // The calls whose work test/costs.sh compares.
-import equilibria { Fraction, Game, Mixture, exposure_of, solve }
+import equilibria { Fraction, Game, Mixture, exposure_of, solve, solve_within }
 import random
 import ./larger_games { game_by, names }
 
@@ -59,3 +59,24 @@ fn rates(size: Size, per_choice: Size, denominators: Denominators, seed: Int) ->
 fn rate(offset: Int, edit rng: random.Rng) -> Fraction {
   Fraction(rng.between(-1_000_000, 1_000_000), 1_000_000 + offset)
 }
+
+// Games that no search would finish. In the first, one mixture has billions of answers.
+pub type Large = indifferent | opposed | opposed_with_ties | hiding
+
+// Does the start of a 50 by 50 game, and then takes some steps, in parts of the same size.
+pub fn take_steps(kind: Large, parts: Size, steps_per_part: Size) {
+  var rng = random.new(1)
+  game = game_by(50, 50, (i, j) => match kind {
+    :indifferent => (Int(i == j), 0)
+    :opposed => zero_sum(rng.below(100))
+    :opposed_with_ties => zero_sum(rng.below(3))
+    :hiding => zero_sum(if i == j { 1 + rng.below(99) } else { 0 })
+  })
+
+  var attempt = solve_within(game, 0)
+  for _ in 0..parts { attempt.resume(steps_per_part) }
+  if attempt.steps() != parts * steps_per_part { panic("the search uses its whole limit") }
+  _ = attempt.outcome()
+}
+
+fn zero_sum(payoff: Int) -> (Int, Int) { (payoff, -payoff) }
