@@ -1,5 +1,5 @@
 # equilibria
-A Stet package that finds the stable mixed strategies (Nash equilibria) of two players who choose at the same time, in exact fractions. It removes the choices that are always worse, searches the sets of choices that could be in use, and says whether the list it found is complete. It also measures how much a mixture of your own could be exploited.
+A Stet package that finds the stable mixed strategies (Nash equilibria) of two players who choose at the same time, in exact fractions. It removes the choices that are always worse, searches the sets of choices that could be in use, and says whether the list it found is complete. A game that's too large for that can be solved as far as a limit allows. The package also measures how much a mixture of your own could be exploited.
 
 Add it to your project with `stet add PATH/TO/THIS/FOLDER games/equilibria`, and then:
 
@@ -38,6 +38,7 @@ demo/main.stet is a longer example, with a removed choice and a tie. Run it with
 |-|-|
 | `Game(rows, columns, cells)` | Makes a game whose payoffs are Fractions. `Game.of_ints` takes whole numbers. |
 | `solve(game)` | Returns the `equilibria` with their payoffs, and the choices that were `removed`, each with the one that outclassed it. |
+| `solve_within(game, limit)` | Finds at least one equilibrium, and searches for the rest for at most `limit` steps. It returns an `Attempt`, which has `outcome()`, `steps()`, `is_finished()` and `resume(limit)`. |
 | `assess(game, row, column)` | Takes a mixture for each player, and returns each one's `payoff`, `best_reply` and `gain` from switching to it. Its `exploitability()` is the sum of the gains, which is 0 just at an equilibrium. |
 | `exposure_of(game, player, mixture)` | Takes one player's mixture, and returns the opponent's most harmful reply, what the mixture earns against it, and the most that any mixture guarantees. Its `exploitability()` is the gap between those two. |
 | `Mixture(probabilities)` | Makes a mixture, or fails unless the probabilities are nonnegative and add up to 1. There are also `Mixture.even(size)` and `Mixture.only(choice, size)`. Read one with `probability(choice)`, `probabilities()` or `choices_in_use()`. |
@@ -49,8 +50,66 @@ A player is `:row` or `:column`. A choice is its position in that player's list,
 ## Ties
 The equilibria come as `:complete(list)` if the game has no others. Ties in the table can give a game infinitely many, and then they come as `:incomplete(list)`. That list has all the extreme ones, and each of the rest is a blend of some of them. If two listed equilibria have the same mixture for one player, any blend of the two is an equilibrium.
 
+## Large games
+`solve_within` gives one equilibrium now, and more as you can afford them.
+
+```stet
+import games/equilibria { Attempt, Game, solve_within }
+
+fn main() {
+  // Colonel Blotto: each side splits 6 troops over three fields, which makes a 28 by 28 table.
+  var splits = List<[Int; 3]>()
+  for a in 0..=6 {
+    for b in 0..=6 - a { splits.push([a, b, 6 - a - b]) }
+  }
+
+  names = splits.map(split => "{split}")
+  cells = splits.map(ours => splits.map(theirs => {
+    lead = [0, 1, 2].sum(field => (ours[field] - theirs[field]).sign())
+    (lead, -lead)
+  }))
+
+  var attempt = solve_within(Game.of_ints(names, names, cells), 0)
+  report(attempt)
+  for more in [10_000, 90_000] {
+    attempt.resume(more)
+    report(attempt)
+  }
+}
+
+fn report(attempt: Attempt) {
+  Console.print(match attempt.outcome() {
+    :finished(solution) => "Finished with {solution.equilibria.listed().size}"
+    :stopped(findings) => {
+      more = if findings.is_known_infinite { ", of infinitely many" } else { "" }
+      "Stopped after {attempt.steps()} steps with {findings.so_far.size}{more}"
+    }
+  })
+}
+```
+```text
+Stopped after 0 steps with 1
+Stopped after 10000 steps with 17, of infinitely many
+Stopped after 100000 steps with 35, of infinitely many
+```
+The `outcome()` is one of two cases, and its `listed()` gives the equilibria of either.
+- `:finished(solution)` holds just what `solve` returns. A game in which removal leaves one choice each is finished with no steps.
+- `:stopped(findings)` means that the whole limit was used, and says nothing about whether the list is complete. It has the equilibria found `so_far`, in the usual order, and the choices that were `removed`. `is_known_infinite` is true just if two of the list share one player's mixture.
+
+`resume` goes on from where the search stopped, so 300 steps and then 700 give just what 1,000 give. It changes nothing once the search has finished. A negative limit fails with `NegativeLimit`. `outcome()` copies and sorts the list each time, so in a loop of short resumes, ask `is_finished()`.
+
+**A step** is one small move of the search, which walks between the *corners* where a mixture leaves the opponent tied among best replies. It looks at one corner, tries one edge to a neighbor, or goes back. That's at most a few passes over the table, and usually far less, and it finds at most one equilibrium. Steps are counted and not timed, so a game and a limit always give the same answer.
+
+At 50 by 50 with whole payoffs below 100, a step averaged 1 to 5 µs in random games, and 300 µs in the slowest that we tried. So a million steps usually take a second or two. Steps get somewhat dearer as the mixtures use more choices, and with longer numbers: with win rates they took 100 µs. Expect to need many. A random 12 by 12 game finished in 76,000 steps and an 18 by 18 in 16 million, and a 25 by 25 went from 3 equilibria to 41 in 10 million.
+
+**The limit doesn't cover the start,** which removes choices and lists every pure equilibrium, or one mixed equilibrium if there's none. At 50 by 50 with whole payoffs below 100, that usually took under half a second. These can make it slow:
+- No pure equilibrium. The mixed one is found by following a path (Lemke and Howson), which can be exponentially long. Random games whose interests are partly opposed were the worst that we tried. At 50 by 50, one in 15 took over a second, and at most 2.5 s, but one at 100 by 100 hadn't ended after 150 s. A zero-sum game of that size took a second.
+- Long numbers on that path, from huge payoffs or many different denominators. Win rates at 50 by 50 took about 10 s.
+- Very many pure equilibria. If every payoff is the same, 50 by 50 took 0.1 s, but 300 by 300 took half a minute and 7 GB.
+- A long chain of removals in a very large table, as below.
+
 ## Size
-There's no limit, but the time grows exponentially with the choices that are left after removal, mostly those of the player who has fewer. With random payoffs below 100, a 12 by 12 game took 0.04 s, 15 by 15 took half a second, and 18 by 18 or 19 by 19 took 20 to 40 s. Payoffs up to a million took five times as long at 15 by 15. An 8 by 300 game took 2 s. The list itself can be long too: an n by n game may have 2^n - 1 equilibria, or more. Ties make it longer, and an 8 by 50 game with payoffs of 0 and 1 had 49,000. A choice that is worse except for a tie, or that only a mixture beats, isn't removed, so auctions and price wars are usually searched in full.
+`solve` has no limit, but its time grows exponentially with the choices that are left after removal, mostly those of the player who has fewer. With random payoffs below 100, a 12 by 12 game took 0.04 s, 15 by 15 took half a second, and 18 by 18 or 19 by 19 took 20 to 40 s. Payoffs up to a million took five times as long at 15 by 15. An 8 by 300 game took 2 s. The list itself can be long too: an n by n game may have 2^n - 1 equilibria, or more. Ties make it longer, and an 8 by 50 game with payoffs of 0 and 1 had 49,000. A choice that is worse except for a tie, or that only a mixture beats, isn't removed, so auctions and price wars are usually searched in full.
 
 The rest isn't exponential in practice:
 - Removing choices takes about cubic time. A 1,000 by 1,000 game that loses one choice at a time took 5 s.
@@ -68,19 +127,25 @@ These hold for every call that returns, given the claims of Stet's `big` package
 - No equilibrium of the game, listed or not, uses a choice that was removed.
 - `assess` gives exact payoffs and gains, and the first of the best replies. Its `is_equilibrium()` is true just if neither player gains by switching to any single choice.
 - `exposure_of` gives the first of the most harmful replies, and the exact payoff against it.
-- A list is called incomplete just if two of its equilibria have the same probabilities for one player.
+- A finished list is called incomplete, and a stopped one is known to have infinitely many, just if two of its equilibria have the same probabilities for one player.
+- An attempt's outcome is `:finished` just if its search has ended, and then it's the same as `solve`'s answer, in the same order.
+- Whatever the limit, the list has at least one equilibrium, and every pure one. Resuming never loses one that was listed.
+- `solve_within` and `resume` refuse a limit just if it's negative. They never count more steps than the limit, and count fewer only if the search has finished. A refusal changes nothing, and nor does resuming a finished attempt.
 
 ### Checked on every call
-The search and the simplex method aren't proved, so their answers are checked, and a call would panic rather than return one that fails. The first three checks are proved to mean what they say here.
+The search and the simplex method aren't proved, so their answers are checked, and a call would panic rather than return one that fails. That goes for a stopped search too. The first three checks are proved to mean what they say here.
 - Neither player gains by switching from a returned equilibrium to any single choice, even a removed one.
 - The list isn't empty, and no equilibrium is in it twice.
 - Some mixture guarantees the `safe_payoff`, and none guarantees more. So it's never below the `worst_payoff`.
 - A complete list has an odd number of equilibria, unless one of them leaves a best reply unused. By a known theorem, it would otherwise be missing one. This check is only tested, and wouldn't notice if two were missing.
+- A search that finished has reached each equilibrium that its start listed.
 
 ### Only tested
 **That a complete list lacks nothing is only tested.** It rests on the search finding every extreme equilibrium, and on the theorem that a game has others just if two of those share a mixture. The tests compare the list with:
 - a plain solver's, on every small game of a few shapes, and on random games of up to 6 by 6 that are full of ties, some with unlike denominators
 - the plain solver's answers for four small games, joined into one with 12 or 13 choices a side and thousands of equilibria
 - the known answers of larger games, where an equilibrium uses up to 21 choices or a player has 300
+
+Within a limit, it's only tested that a stopped list is part of the finished one and in its order, that a limit gives the same stopped answer however it's split up, that a limit of 0 lists no more than the start, and which games it finishes. Small random games are checked after every step. That a step is small, that the start is quick, and that resuming repeats no work are tested on four 50 by 50 games (test/costs.sh).
 
 Also only tested are that `exposure_of` finds a safe payoff that passes its check (up to 40 by 40), the order of the equilibria and of the removals, which reason a refusal gives, `describe`, `to_float`, reading and printing, and how the work grows with a chain of removals or with unlike denominators (test/costs.sh).
