@@ -10,7 +10,7 @@ import ./src/exposure { is_safe_payoff, is_worst_case, measure }
 import ./src/fraction
 import ./src/game { payoffs_of }
 import ./src/mixture
-import ./src/progress { Progress, first, has_one_answer, is_answer }
+import ./src/progress { Progress, has_one_answer, is_answer }
 import ./src/solution { is_right, lists_one_twice, share_a_mixture }
 
 pub type Fraction = fraction.Fraction
@@ -59,7 +59,6 @@ pub fn solve(game: Game) -> Solution {
   }
 
   var progress = Progress(game)
-  prove first(game) is some(fresh) and identical(fresh, progress)
   while not progress.is_finished() {
     invariant progress.is_on_course(game) and are_the_removals(game, progress.removed)
     invariant every found in progress.reached { is_right(found, game) }

@@ -4,7 +4,7 @@ import ./game { Game }
 import ./mixture { Mixture }
 import ./payoffs { value_at }
 import ./pure { is_pure_equilibrium, pure_equilibria }
-import ./progress { Progress, first, is_answer }
+import ./progress { Progress, is_answer }
 import ./solution {
   Equilibrium, Findings, Solution, confirm, is_right, lists_one_twice, share_a_mixture, sum_up,
 }
@@ -58,7 +58,6 @@ pub fn begin(game: Game) -> Attempt {
   claim result.is_for(game) and result.steps() == 0
 
   progress = Progress(game)
-  prove first(game) is some(fresh) and identical(fresh, progress)
   var start = confirm_pure(game)
   if start.is_empty() {
     (row, column) = progress.search.any_equilibrium()

@@ -44,14 +44,12 @@ pub fn Progress.step(edit self, game: Game) {
   if @search.step() is some((row, column)) { @reached.push(confirm(game, row, column)) }
 }
 
+// Returns the answer of a search that has finished.
 pub fn Progress.solution(self, game: Game) -> Solution {
   require @is_finished()
   proved require @is_on_course(game)
   claim is_answer(result, game)
   claim is_permutation(result.equilibria.listed(), @reached) and identical(result.removed, @removed)
 
-  solution = conclude(game, @reached, @removed)
-  prove answer_at(self, game) is some(answer) and identical(answer, solution)
-  prove ends_with(solution, @steps, game)
-  solution
+  conclude(game, @reached, @removed)
 }

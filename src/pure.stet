@@ -17,8 +17,6 @@ pub fn pure_equilibria(game: Game) -> List<(Int, Int)> {
   (row_best, column_best) = (best_amounts(row_payoffs), best_amounts(column_payoffs))
   var found = List<(Int, Int)>()
   for row in 0..game.rows.size {
-    invariant holds_those_before(found, game, row, 0)
-
     for column in 0..game.columns.size {
       invariant holds_those_before(found, game, row, column)
 

@@ -26,7 +26,7 @@ spec fn after(steps: Int, game: Game) -> Progress? {
 }
 
 // These three call the real code. To a proof, each is none if that code doesn't return.
-pub fn first(game: Game) -> Progress? { Progress(game) }
+fn first(game: Game) -> Progress? { Progress(game) }
 
 fn next(progress: Progress, game: Game) -> Progress? {
   if progress.is_finished() { return none }
