@@ -1,18 +1,20 @@
 # Notes
 
 ## Open questions about the spec
-None.
+- **What should rounding give when the nearest whole numbers don't add up to the turns?** The ticket makes each count its share rounded to the nearest, with a half going up. But three thirds of 100 would then be 33 each, and two halves of 1 would be 1 each, so the rounded probabilities would add up to 99/100 or to 2. That breaks rule 1, and the ticket doesn't allow a refusal. So on just those inputs we keep rule 1, and move as few counts as possible by one turn: those whose shares were closest to rounding the other way. If shares are equally close, the earlier choice gets the turn, which gives 34, 33, 33 and 1, 0. Is that the adjustment that you want, and the right way to settle a tie?
 
 ## Rules that must always hold
 1. A mixture's probabilities are never negative, and add up to exactly one.
 2. In an equilibrium that I'm given, neither player gains by switching to any single choice, even one that was removed.
 3. If the list is called complete, the game has no other equilibrium.
 4. A choice is removed only if it's always worse than another, so removing it never loses an equilibrium.
-5. Every payoff, and every measure of how much a mixture could be exploited, is exact. Nothing is rounded, and nothing overflows.
+5. Every payoff, and every measure of how much a mixture could be exploited, is exact. None of them is rounded, and nothing overflows.
 6. Every game gets at least one equilibrium, whatever the limit, and none is listed twice.
 7. A search that stopped early is never called complete, and one that finished gives the same answer as solving with no limit.
 8. More steps never lose an equilibrium that fewer steps listed.
 9. The same game and the same limit always give the same answer, however the limit is split up.
+10. When a mixture is rounded to a number of turns, each count is less than one turn from its exact share, so a choice that's never made gets no turns.
+11. Rounding a rounded mixture to the same number of turns changes nothing.
 
 ## Other rules that a user would notice
 - Ties that hide nothing still give a complete list.
@@ -21,6 +23,7 @@ None.
 - Equilibria that use fewer choices come first, and then those whose choices come earlier, the row player's before the column player's. Those that use just the same choices come in the order in which the search reaches them. A stopped list is the finished one with some left out, in the same order.
 - If a game has no pure equilibrium, the mixed one that a limit of 0 lists may be any of the finished list's, and needn't be its first.
 - A negative limit is refused when continuing too, even if the search has finished, and the refusal changes nothing.
+- Any mixture can be rounded to 1 turn or more, and fewer are refused. The counts add up to the turns, and each rounded probability is its count over the turns. Each count is its exact share rounded to the nearest, with a half going up, whenever those add up.
 - The players take turns to remove choices, starting with the row player. The choice that's named as better may itself be removed later.
 - If several replies are equally good, or equally harmful, the first is named.
 - A mixture with the wrong number of probabilities makes `assess` or `exposure_of` fail with `WrongSize`.
