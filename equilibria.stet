@@ -11,6 +11,7 @@ import ./src/fraction
 import ./src/game { payoffs_of }
 import ./src/mixture
 import ./src/progress { Progress, has_one_answer, is_answer }
+import ./src/rounding { round_mixture }
 import ./src/solution { is_right, lists_one_twice, share_a_mixture }
 
 pub type Fraction = fraction.Fraction
@@ -31,6 +32,8 @@ pub type Assessment = assessment.Assessment
 pub type Outlook = assessment.Outlook
 pub type Exposure = exposure.Exposure
 pub type WrongSize = assessment.WrongSize
+pub type Rounding = rounding.Rounding
+pub type TooFewTurns = rounding.TooFewTurns
 
 // Removes the outclassed choices, and finds the equilibria. Those that use the fewest choices come
 // first. The time grows exponentially with the number of choices that are left.
@@ -121,4 +124,12 @@ pub fn exposure_of(game: Game, player: Player, mixture: Mixture) -> Exposure fai
 
   check_size(game, player, mixture)
   measure(payoffs_of(game, player), mixture)
+}
+
+// Rounds a mixture to a whole number of turns. Each choice's count is its exact share of them,
+// rounded to the nearest with a half going up. If those wouldn't add up to the turns, the shares
+// that were closest to rounding the other way do so, and a tie favors the earlier choice.
+pub fn round_to_turns(mixture: Mixture, turns: Int) -> Rounding fails TooFewTurns {
+  if turns < 1 { fail TooFewTurns { turns } }
+  round_mixture(mixture, turns)
 }
