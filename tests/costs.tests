@@ -1,5 +1,5 @@
 // The calls whose work test/costs.sh compares.
-import equilibria { Fraction, Game, Mixture, exposure_of, solve, solve_within }
+import equilibria { Fraction, Game, Mixture, exposure_of, round_to_turns, solve, solve_within }
 import random
 import ./larger_games { game_by, names }
 
@@ -80,3 +80,11 @@ pub fn take_steps(kind: Large, parts: Size, steps_per_part: Size) {
 }
 
 fn zero_sum(payoff: Int) -> (Int, Int) { (payoff, -payoff) }
+
+// Rounds a mixture whose probabilities are drawn at random.
+pub fn round_random(size: Size, turns: Int) {
+  var rng = random.new(1)
+  odds = List.filled_by(size, _ => 1 + rng.below(1_000_000))
+  total = odds.sum()
+  _ = round_to_turns(Mixture(odds.map(part => Fraction(part, total))), turns)
+}
