@@ -11,7 +11,9 @@ import ./src/fraction
 import ./src/game { payoffs_of }
 import ./src/mixture
 import ./src/progress { Progress, has_one_answer, is_answer }
-import ./src/rounding { round_mixture }
+import ./src/rounding {
+  closest_is_nearest, is_closest, is_near_shares, nearest_counts, round_mixture,
+}
 import ./src/solution { is_right, lists_one_twice, share_a_mixture }
 
 pub type Fraction = fraction.Fraction
@@ -130,6 +132,33 @@ pub fn exposure_of(game: Game, player: Player, mixture: Mixture) -> Exposure fai
 // rounded to the nearest with a half going up. If those wouldn't add up to the turns, the shares
 // that were closest to rounding the other way do so, and a tie favors the earlier choice.
 pub fn round_to_turns(mixture: Mixture, turns: Int) -> Rounding fails TooFewTurns {
+  claim succeeds == (turns >= 1)
+  claim if succeeds {
+    is_near_shares(result.counts, mixture, turns) and result.is_out_of(turns)
+  }
+
+  claim if succeeds { is_closest(result.counts, mixture, turns) }
+  claim if succeeds and nearest_counts(mixture, turns).sum() == turns {
+    result.counts == nearest_counts(mixture, turns)
+  } by {
+    closest_is_nearest(result.counts, mixture, turns)
+  }
+
+  // No count is negative, and a choice that's never made gets no turns.
+  claim if succeeds {
+    every choice, count in result.counts {
+      count >= 0 and (count == 0 or mixture.weights[choice].value() > 0)
+    }
+  }
+
   if turns < 1 { fail TooFewTurns { turns } }
   round_mixture(mixture, turns)
+}
+
+// Rounding a rounded mixture to the same number of turns changes nothing.
+pub proof fn rounding_again_changes_nothing(mixture: Mixture, turns: Int) {
+  claim if round_to_turns(mixture, turns) returns once
+      and round_to_turns(once.mixture, turns) returns twice {
+    twice == once
+  }
 }
