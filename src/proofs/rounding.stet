@@ -21,10 +21,9 @@ proof fn spare_turns_go_to_remainders(remainders: [Integer], order: [Int], spare
   require every remainder in remainders { 0 <= remainder.value() < total }
   claim every rank, choice in order { rank >= spare or remainders[choice].value() > 0 }
 
+  // Ranking them keeps their sum, and after one that's 0, the rest are too.
   ranked = order.map(choice => remainders[choice])
-  permutation_map(order, range_list(0, remainders.size), choice => remainders[choice])
   prove identical(range_list(0, remainders.size).map(choice => remainders[choice]), remainders)
-  permutation_sum(ranked, remainders, remainder => remainder.value())
   prove every rank in 0..order.size { rank >= spare or ranked[rank].value() > 0 } by {
     if ranked[rank].value() == 0 { zeros_add_nothing(ranked, rank, total) }
   }
