@@ -1,5 +1,5 @@
 # equilibria
-A Stet package that finds the stable mixed strategies (Nash equilibria) of two players who choose at the same time, in exact fractions. It removes the choices that are always worse, searches the sets of choices that could be in use, and says whether the list it found is complete. A game that's too large for that can be solved as far as a limit allows. The package also measures how much a mixture of your own could be exploited.
+A Stet package that finds the stable mixed strategies (Nash equilibria) of two players who choose at the same time, in exact fractions. It removes the choices that are always worse, searches the sets of choices that could be in use, and says whether the list it found is complete. A game that's too large for that can be solved as far as a limit allows. The package also measures how much a mixture of your own could be exploited, and rounds a mixture to a whole number of turns.
 
 Add it to your project with `stet add PATH/TO/THIS/FOLDER games/equilibria`, and then:
 
@@ -41,11 +41,48 @@ demo/main.stet is a longer example, with a removed choice and a tie. Run it with
 | `solve_within(game, limit)` | Finds at least one equilibrium, and searches for the rest for at most `limit` steps. It returns an `Attempt`, which has `outcome()`, `steps()`, `is_finished()` and `resume(limit)`. |
 | `assess(game, row, column)` | Takes a mixture for each player, and returns each one's `payoff`, `best_reply` and `gain` from switching to it. Its `exploitability()` is the sum of the gains, which is 0 just at an equilibrium. |
 | `exposure_of(game, player, mixture)` | Takes one player's mixture, and returns the opponent's most harmful reply, what the mixture earns against it, and the most that any mixture guarantees. Its `exploitability()` is the gap between those two. |
+| `round_to_turns(mixture, turns)` | Shares out a whole number of turns, such as 30 or 100. It returns each choice's turns as `counts`, and the `mixture` that they make. |
 | `Mixture(probabilities)` | Makes a mixture, or fails unless the probabilities are nonnegative and add up to 1. There are also `Mixture.even(size)` and `Mixture.only(choice, size)`. Read one with `probability(choice)`, `probabilities()` or `choices_in_use()`. |
 | `game.describe(player, mixture)` | Gives a mixture by name, as in "Opera 3/5, Football 2/5". |
 | `Fraction(2, 3)`, `Fraction.parse("0.25")` | Makes a fraction of any size, which has `add`, `sub`, `mul`, `div`, `compare` and `to_float`. |
 
 A player is `:row` or `:column`. A choice is its position in that player's list, from 0, and removing choices doesn't renumber the others.
+
+## Rounding
+Exact fractions are hard to act on. `round_to_turns` makes a rota or a table of percentages, and the rounded mixture can be measured like any other.
+
+```stet
+import games/equilibria { Game, exposure_of, round_to_turns, solve }
+
+fn main() {
+  // A penalty kick. The kicker gets the chance of a goal, in percent, and the keeper loses it.
+  game = Game.of_ints(
+    ["Kick left", "Kick right"],
+    ["Dive left", "Dive right"],
+    [[(58, -58), (95, -95)], [(93, -93), (70, -70)]],
+  )
+
+  exact = solve(game).equilibria.listed()[0].row
+  Console.print(game.describe(:row, exact))
+
+  rounded = round_to_turns(exact, 100)
+  for choice, count in rounded.counts { Console.print("{game.rows[choice]} {count}%") }
+
+  exposure = exposure_of(game, :row, rounded.mixture)
+  Console.print("That earns {exposure.worst_payoff} at worst")
+  Console.print("It's {exposure.exploitability()} less than the safe {exposure.safe_payoff}")
+}
+```
+```text
+Kick left 23/60, Kick right 37/60
+Kick left 38%
+Kick right 62%
+That earns 159/2 at worst
+It's 1/12 less than the safe 955/12
+```
+A choice's exact share is its probability times the turns, and its count is that share rounded to the nearest whole number, with a half going up. The counts are in the choices' order, zeros included. Fewer than 1 turn fails with `TooFewTurns`, and the largest Int is about as quick as 100.
+
+**The counts always add up to the turns.** If the nearest whole numbers wouldn't, the shares that were closest to rounding the other way do so (the largest remainder method). Among equally close shares, the earlier choice gets the turn. So three thirds of 100 are 34, 33 and 33, and two halves of 1 are 1 and 0. With this method, a choice can have fewer turns out of 31 than out of 30.
 
 ## Ties
 The equilibria come as `:complete(list)` if the game has no others. Ties in the table can give a game infinitely many, and then they come as `:incomplete(list)`. That list has all the extreme ones, and each of the rest is a blend of some of them. If two listed equilibria have the same mixture for one player, any blend of the two is an equilibrium.
@@ -131,6 +168,9 @@ These hold for every call that returns, given the claims of Stet's `big` package
 - An attempt's outcome is `:finished` just if its search has ended, and then it's the same as `solve`'s answer, in the same order.
 - Whatever the limit, the list has at least one equilibrium, and every pure one. Resuming never loses one that was listed.
 - `solve_within` and `resume` refuse a limit just if it's negative. They never count more steps than the limit, and count fewer only if the search has finished. A refusal changes nothing, and nor does resuming a finished attempt.
+- `round_to_turns` refuses just if there's less than 1 turn. Its counts add up to the turns, and each rounded probability is its count over the turns. Each count is less than one turn from its exact share, so a choice that's never made gets none.
+- The counts are the nearest whole numbers, with a half going up, whenever those add up to the turns. In any case, moving a turn from one choice to another wouldn't bring the two closer to their shares, and a tie goes to the earlier choice.
+- Rounding a rounded mixture to the same number of turns changes nothing.
 
 ### Checked on every call
 The search and the simplex method aren't proved, so their answers are checked, and a call would panic rather than return one that fails. That goes for a stopped search too. The first three checks are proved to mean what they say here.
@@ -148,4 +188,4 @@ The search and the simplex method aren't proved, so their answers are checked, a
 
 Within a limit, it's only tested that a stopped list is part of the finished one and in its order, that a limit gives the same stopped answer however it's split up, that a limit of 0 lists no more than the start, and which games it finishes. Small random games are checked after every step. That a step is small, that the start is quick, and that resuming repeats no work are tested on four 50 by 50 games (test/costs.sh).
 
-Also only tested are that `exposure_of` finds a safe payoff that passes its check (up to 40 by 40), the order of the equilibria and of the removals, which reason a refusal gives, `describe`, `to_float`, reading and printing, and how the work grows with a chain of removals or with unlike denominators (test/costs.sh).
+Also only tested are that `exposure_of` finds a safe payoff that passes its check (up to 40 by 40), the order of the equilibria and of the removals, which reason a refusal gives, `describe`, `to_float`, reading and printing, and how the work grows with a chain of removals, with unlike denominators, or with the turns and choices in a rounding (test/costs.sh).
