@@ -154,7 +154,7 @@ The rest isn't exponential in practice:
 - Payoffs with many different denominators make the numbers longer. With win rates out of up to 5,000 matches, solving took about a second at 14 by 14, and `exposure_of` took 2 s at 40 by 40. A `Game` stores each player's payoffs over one denominator, so tens of thousands of different ones are costly: a 300 by 300 table of i²/(1 + i² + j²) took 1.8 GB.
 
 ## What's proved
-These hold for every call that returns, given the claims of Stet's `big` package. It's only tested that a call does return, and doesn't panic or run forever.
+These hold for every call that returns, given the claims of Stet's `big` package. It's only tested that a call does return, and doesn't panic or run forever. Nothing is proved about how long it takes.
 - Every mixture's probabilities are nonnegative, and add up to exactly one.
 - Adding, subtracting, multiplying, dividing and comparing fractions is exact. Two fractions are `==` just if they have the same value, and two mixtures just if they have the same probabilities.
 - `Game(…)` and `Game.of_ints` keep the names and payoffs that they're given exactly. They refuse a game just if a player has no choices or repeats a name, or the table has the wrong shape.
@@ -166,10 +166,10 @@ These hold for every call that returns, given the claims of Stet's `big` package
 - `exposure_of` gives the first of the most harmful replies, and the exact payoff against it.
 - A finished list is called incomplete, and a stopped one is known to have infinitely many, just if two of its equilibria have the same probabilities for one player.
 - An attempt's outcome is `:finished` just if its search has ended, and then it's the same as `solve`'s answer, in the same order.
-- Whatever the limit, the list has at least one equilibrium, and every pure one. Resuming never loses one that was listed.
+- Whatever the limit, an attempt lists at least one equilibrium, and every pure one. Resuming never loses one that was listed. Once it has finished, both rules rest on the last check below. `solve` doesn't make that check, so it's only tested that `solve` lists every pure one.
 - `solve_within` and `resume` refuse a limit just if it's negative. They never count more steps than the limit, and count fewer only if the search has finished. A refusal changes nothing, and nor does resuming a finished attempt.
 - `round_to_turns` refuses just if there's less than 1 turn. Its counts add up to the turns, and each rounded probability is its count over the turns. Each count is less than one turn from its exact share, so a choice that's never made gets none.
-- The counts are the nearest whole numbers, with a half going up, whenever those add up to the turns. In any case, moving a turn from one choice to another wouldn't bring the two closer to their shares, and a tie goes to the earlier choice.
+- The counts are the nearest whole numbers, with a half going up, whenever those add up to the turns. Even when they don't, moving a turn from one choice to another wouldn't bring the two closer to their shares. If two choices deserve a turn equally, the earlier one gets it.
 - Rounding a rounded mixture to the same number of turns changes nothing.
 
 ### Checked on every call
@@ -177,15 +177,20 @@ The search and the simplex method aren't proved, so their answers are checked, a
 - Neither player gains by switching from a returned equilibrium to any single choice, even a removed one.
 - The list isn't empty, and no equilibrium is in it twice.
 - Some mixture guarantees the `safe_payoff`, and none guarantees more. So it's never below the `worst_payoff`.
-- A complete list has an odd number of equilibria, unless one of them leaves a best reply unused. By a known theorem, it would otherwise be missing one. This check is only tested, and wouldn't notice if two were missing.
-- A search that finished has reached each equilibrium that its start listed.
+- A complete list has an odd number of equilibria, unless one of them leaves a best reply unused. A known theorem says that it must, so this can catch a list that lacks one, but not a list that lacks two. The check itself is only tested.
+- A finished attempt still has each equilibrium that it listed at the start. This check is only for `solve_within`, and not for `solve`.
 
 ### Only tested
-**That a complete list lacks nothing is only tested.** It rests on the search finding every extreme equilibrium, and on the theorem that a game has others just if two of those share a mixture. The tests compare the list with:
+**That a complete list lacks nothing is only tested,** and so is that an incomplete one has all the extreme equilibria. Both rest on the search finding every extreme one. Calling a list complete also rests on the theorem that a game has others just if two of those share a mixture. The tests compare the list with:
 - a plain solver's, on every small game of a few shapes, and on random games of up to 6 by 6 that are full of ties, some with unlike denominators
 - the plain solver's answers for four small games, joined into one with 12 or 13 choices a side and thousands of equilibria
 - the known answers of larger games, where an equilibrium uses up to 21 choices or a player has 300
 
-Within a limit, it's only tested that a stopped list is part of the finished one and in its order, that a limit gives the same stopped answer however it's split up, that a limit of 0 lists no more than the start, and which games it finishes. Small random games are checked after every step. That a step is small, that the start is quick, and that resuming repeats no work are tested on four 50 by 50 games (test/costs.sh).
-
-Also only tested are that `exposure_of` finds a safe payoff that passes its check (up to 40 by 40), the order of the equilibria and of the removals, which reason a refusal gives, `describe`, `to_float`, reading and printing, and how the work grows with a chain of removals, with unlike denominators, or with the turns and choices in a rounding (test/costs.sh).
+These are only tested too:
+- A stopped list is part of the finished one, in the same order, and is the same however its limit was split up. Small random games are checked after every step.
+- A limit of 0 lists no more than the start, and finishes only if removal leaves one choice each.
+- A step is small, and resuming repeats no work, in four 50 by 50 games (test/costs.sh). The start is quick in those four, but takes minutes in some smaller games (REVIEWS.md).
+- `exposure_of` finds a safe payoff that passes its check, in games of up to 40 by 40.
+- The order of the equilibria and of the removals, and which reason a refusal gives.
+- `describe`, `to_float`, `Fraction.parse` and printing.
+- How the work grows with a chain of removals, with unlike denominators, and with the turns and choices in a rounding (test/costs.sh).
