@@ -69,8 +69,8 @@ A small limit doesn't protect a caller. At n = 10,000, `solve_within` took 1.9 G
 ### What I tried
 - 3,500 games from 7 by 7 to 10 by 10, which is above the last review's sizes, against a separate exact solver in Python (the double description method). They included symmetric games, games of low rank, games made from a tree of moves, and floats such as 0.1 + 0.2 beside 0.3 and -10^18. All 159,873 equilibria and every verdict agreed.
 - Each of those games resumed by 0, 7, 300, 3,000 and the largest Int. Each list was part of `solve`'s, in its order, and lost nothing, and the last was all of it.
-- Peak memory as well as time: a million steps in eight games of up to 300 by 300, and `solve` on about 60 narrow tables, from 1 by 2,000 to 100,000 by 3. I stopped 15 of those, which were full of ties, at 20 s or 5 GB.
-- 29 families of games, such as duels, searches and contests, by `solve` at 13 by 13 and by `exposure_of` at 101 by 101. This was for times and panics, and I stopped one whose payoffs were floats as small as 10^-300.
+- Peak memory as well as time: a million steps in eight games of up to 300 by 300, and `solve` on about 60 narrow tables, from 1 by 2,000 to 100,000 by 3. I stopped 18 of those, which were full of ties, at 20 s or 5 GB.
+- 29 families of games, such as duels, searches and contests, by `solve` at 13 by 13 and by `exposure_of` at 101 by 101. This was for times and panics, and I stopped one whose payoffs were floats as small as 10^-300, and the column player's call in the 203 s game above.
 - Copies of one stopped `Attempt`, resumed by eight tasks at different paces. Each gave `solve`'s list, and the original was unchanged.
 - A mixture with 10,000 unlike denominators, a decimal of 100,000 places, the least and largest Int as payoffs, empty and odd names, and the wording of the refusals.
 - `stet release`, in a scratch clone, which passed.
