@@ -1,7 +1,7 @@
 # Notes
 
 ## Open questions about the spec
-- **What should rounding give when the nearest whole numbers don't add up to the turns?** The ticket makes each count its share rounded to the nearest, with a half going up. But three thirds of 100 would then be 33 each, and two halves of 1 would be 1 each, so the rounded probabilities would add up to 99/100 or to 2. That breaks rule 1, and the ticket doesn't allow a refusal. So on just those inputs we keep rule 1, and move as few counts as possible by one turn: those whose shares were closest to rounding the other way. If shares are equally close, the earlier choice gets the turn, which gives 34, 33, 33 and 1, 0. Is that the adjustment that you want, and the right way to settle a tie?
+None.
 
 ## Rules that must always hold
 1. A mixture's probabilities are never negative, and add up to exactly one.
@@ -23,7 +23,7 @@
 - Equilibria that use fewer choices come first, and then those whose choices come earlier, the row player's before the column player's. Those that use just the same choices come in the order in which the search reaches them. A stopped list is the finished one with some left out, in the same order.
 - If a game has no pure equilibrium, the mixed one that a limit of 0 lists may be any of the finished list's, and needn't be its first.
 - A negative limit is refused when continuing too, even if the search has finished, and the refusal changes nothing.
-- Any mixture can be rounded to 1 turn or more, and fewer are refused. The counts add up to the turns, and each rounded probability is its count over the turns. Each count is its exact share rounded to the nearest, with a half going up, whenever those add up.
+- Any mixture can be rounded to 1 turn or more, and fewer are refused. The counts add up to the turns, and each rounded probability is its count over the turns. Each count is its exact share rounded to the nearest, with a half going up, whenever those add up. Where they don't, each share is rounded down and the spare turns go to the largest remainders, and a tie favors the earlier choice.
 - The players take turns to remove choices, starting with the row player. The choice that's named as better may itself be removed later.
 - If several replies are equally good, or equally harmful, the first is named.
 - A mixture with the wrong number of probabilities makes `assess` or `exposure_of` fail with `WrongSize`.

@@ -86,3 +86,9 @@ test "among equally close shares, the earlier choices get the turns" {
   expect counts_of("0 1/2 1/2", 1) == [0, 1, 0]
   expect counts_of("1/4 3/4", 10) == [3, 7]
 }
+
+test "spare turns go to the largest remainders, so one more turn in all can cost a choice one" {
+  expect counts_of("1/2 1/2", 1) == [1, 0]
+  expect counts_of("4/9 11/27 4/27", 30) == [13, 12, 5]
+  expect counts_of("4/9 11/27 4/27", 31) == [14, 13, 4]
+}
