@@ -6,12 +6,12 @@ import equilibria {
 import /src/examples { battle_of_the_sexes, game_of, rock_paper_scissors }
 import ./larger_games { game_by, names }
 
-fn findings_of(attempt: Attempt) -> Findings {
+pub fn findings_of(attempt: Attempt) -> Findings {
   :stopped(findings) = attempt.outcome() else panic("the search should have stopped")
   findings
 }
 
-fn shown(list: [Equilibrium]) -> List<Text> {
+pub fn shown(list: [Equilibrium]) -> List<Text> {
   list.map(found => "{found.row} {found.column} {found.row_payoff} {found.column_payoff}")
 }
 
