@@ -52,6 +52,14 @@ for kind in indifferent opposed opposed_with_ties hiding; do
   at_most 2 "take_steps(:$kind, 5_000, 1)" "take_steps(:$kind, 1, 5_000)"
 done
 
+# If the payoffs have a constant sum, the start takes about as long as removing choices and measuring
+# both players' exposure.
+for kind in circle alternating duel distance bidding tournament drawn; do
+  for order in rising falling shuffled; do
+    at_most 2 "start_contest(:$kind, 31, :$order)" "reduce_and_measure_contest(:$kind, 31, :$order)"
+  done
+done
+
 # Rounding takes little more work for the most turns, and grows about in proportion to the choices.
 at_most 2 "round_random(1_000, Int.max_value())" "round_random(1_000, 100)"
 at_most 13 "round_random(100_000, 1_000_000)" "round_random(10_000, 1_000_000)"

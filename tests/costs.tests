@@ -1,9 +1,11 @@
 // The calls whose work test/costs.sh compares.
 import equilibria { Fraction, Game, Mixture, exposure_of, round_to_turns, solve, solve_within }
 import random
+import /src/dominance { reduce }
 import ./larger_games { game_by, names }
+import ./quick_starts { Listing, duel_payoff }
 
-// The order in which a player's bids are listed.
+// The order in which a player's choices are listed.
 pub type Order = rising | falling | shuffled
 
 // Each player wants to bid just under the other, so the bids are removed a few at a time, from the
@@ -21,7 +23,11 @@ pub fn unravel(highest: Size, row_parts: Int, column_parts: Int, order: Order) {
 
 // Returns the bids in sixths.
 fn bids(highest: Size, parts: Int, order: Order, edit rng: random.Rng) -> List<Int> {
-  var all = List.filled_by(highest * parts, at => at * 6 / parts)
+  positions(highest * parts, order, edit rng).map(at => at * 6 / parts)
+}
+
+fn positions(count: Size, order: Order, edit rng: random.Rng) -> List<Int> {
+  var all = List.filled_by(count, at => at)
   match order {
     :rising => {}
     :falling => all.reverse()
@@ -80,6 +86,43 @@ pub fn take_steps(kind: Large, parts: Size, steps_per_part: Size) {
 }
 
 fn zero_sum(payoff: Int) -> (Int, Int) { (payoff, -payoff) }
+
+// Tables with a pattern, which can make a path far longer than a random table's, and two without.
+pub type Contest = circle | alternating | duel | distance | bidding | tournament | drawn
+
+pub fn start_contest(kind: Contest, size: Size, order: Order) {
+  _ = solve_within(contest(kind, size, order), 0)
+}
+
+pub fn reduce_and_measure_contest(kind: Contest, size: Size, order: Order) {
+  game = contest(kind, size, order)
+  _ = reduce(game)
+  _ = exposure_of(game, :row, Mixture.even(size))
+  _ = exposure_of(game, :column, Mixture.even(size))
+}
+
+// The two payoffs add up to the same total in every cell. It's drawn, and has a denominator that
+// only the column player's payoffs share.
+fn contest(kind: Contest, size: Size, order: Order) -> Game {
+  var rng = random.new(size)
+  total = Fraction(rng.between(-100, 100), 7)
+  choices = positions(size, order, edit rng)
+  cells = choices.map(i => choices.map(j => {
+    payoff = Fraction(match kind {
+      :circle => Listing.circle.lead(size, i, j)
+      :alternating => Listing.alternating.lead(size, i, j)
+      :duel => duel_payoff(size, i, j)
+      :distance => (i - j).abs()
+      :bidding => if i >= j { size - i + j } else { j - i }
+      :tournament => rng.between(-1, 1)
+      :drawn => rng.below(100)
+    })
+
+    (payoff, total.sub(payoff))
+  }))
+
+  Game(names(size), names(size), cells) catch error { panic("{error}") }
+}
 
 // Rounds a mixture whose probabilities are drawn at random.
 pub fn round_random(size: Size, turns: Int) {
