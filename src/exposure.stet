@@ -6,7 +6,6 @@ import ./lines { lines_of }
 import ./mixture { Mixture, in_proportion }
 import ./payoffs { Payoffs, average_is_at_most, value_at, weigh, weighted_sum }
 import ./tableau { Tableau }
-import ./whole { Whole }
 
 part proofs/exposure
 
@@ -62,19 +61,15 @@ fn earned_against(payoffs: Payoffs, own: Mixture, reply: Int) -> Integer {
 }
 
 // Returns the player's safest mixture, and the opponent's mixture that holds the player's best
-// reply to the least. If that's v, the opponent's mixture divided by v is the point of the
-// Tableau's region whose weights have the largest sum, and the player's is in proportion to the
-// lines' prices, times their limits.
+// reply to the least.
 fn propose_minimax(payoffs: Payoffs) -> (Mixture, Mixture) {
   lines = lines_of(payoffs.amounts, payoffs.scale)
-  var tableau = Tableau(lines, List.filled(payoffs.opponent_size, Whole.small(1)))
+  var tableau = Tableau.for_minimax(lines)
   _ = tableau.maximize()
-  prices = tableau.prices()
+  (safest, holding) = tableau.minimax_weights(lines)
   (
-    in_proportion(
-      List.filled_by(lines.size, i => prices[i].to_integer().mul(lines[i].limit.to_integer()))
-    ),
-    in_proportion(tableau.corner().weights.map(weight => weight.to_integer())),
+    in_proportion(safest.map(weight => weight.to_integer())),
+    in_proportion(holding.map(weight => weight.to_integer())),
   )
 }
 

@@ -7,8 +7,8 @@
 // to 0. The lexicographic rule leaves it just one way on, so it can't come back, and has to end.
 part of tableau
 
-// Takes each player's lines, and returns a corner for each, which make an extreme equilibrium.
-pub fn paired_corners(first_lines: [Line], second_lines: [Line]) -> (Corner, Corner) {
+// Takes each player's lines, and returns each one's weights in an extreme equilibrium.
+pub fn paired_weights(first_lines: [Line], second_lines: [Line]) -> (List<Whole>, List<Whole>) {
   var first = Tableau.without_goal(second_lines), second = Tableau.without_goal(first_lines)
 
   // Only this weight and its partner may both be above 0, so the path ends when either falls.
@@ -21,7 +21,7 @@ pub fn paired_corners(first_lines: [Line], second_lines: [Line]) -> (Corner, Cor
     if rising == start { break }
   }
 
-  (first.corner(), second.corner())
+  (first.corner().weights, second.corner().weights)
 }
 
 // Raises a nonbasic variable until another falls to 0, and returns that one.

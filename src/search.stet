@@ -12,7 +12,7 @@ import ./game { Game, payoffs_of }
 import ./lines { Line, lines_of }
 import ./mixture { Mixture, in_proportion }
 import ./payoffs { Payoffs }
-import ./tableau { Corner, Corners, Tableau, paired_corners }
+import ./tableau { Corner, Corners, Tableau, paired_weights }
 import ./whole { Whole }
 
 // One player's part of the game, once the outclassed choices are gone.
@@ -27,6 +27,7 @@ pub type Search {
   leader: Side,
   follower: Side,
   is_row_leading: Bool,
+  is_constant_sum: Bool,
   corners: Corners,  // These are the leader's. They wait while there are answers to look for.
   answers: Answers? = none,
 }
@@ -54,7 +55,21 @@ pub fn Search.new(game: Game, reduction: Reduction) -> Search {
   if not is_row_leading { swap(edit leader, edit follower) }
 
   corners = Tableau.without_goal(follower.lines).best_corners()
-  Search { leader, follower, is_row_leading, corners }
+  is_constant_sum = has_constant_sum(game, rows, columns)
+  Search { leader, follower, is_row_leading, is_constant_sum, corners }
+}
+
+// Whether the two payoffs add up to the same total wherever these rows and columns meet.
+fn has_constant_sum(game: Game, rows: [Int], columns: [Int]) -> Bool {
+  total = scaled_total(game, rows[0], columns[0])
+  rows.all(row => columns.all(column => scaled_total(game, row, column) == total))
+}
+
+// Returns the sum of a cell's two payoffs, times both players' scales.
+fn scaled_total(game: Game, row: Int, column: Int) -> Integer {
+  first = payoffs_of(game, :row)
+  second = payoffs_of(game, :column)
+  first.amounts[row][column].mul(second.scale).add(second.amounts[column][row].mul(first.scale))
 }
 
 pub fn Search.is_finished(self) -> Bool { @answers is none and @corners.is_finished() }
@@ -84,10 +99,19 @@ pub fn Search.step(edit self) -> (Mixture, Mixture)? {
 
 // Returns one of the equilibria that the steps will reach, without taking any.
 pub fn Search.any_equilibrium(self) -> (Mixture, Mixture) {
-  (leading, following) = paired_corners(@leader.lines, @follower.lines)
+  (leading, following) = if @is_constant_sum {
+    // What one player gains the other loses, so their safest mixtures are in equilibrium. The
+    // simplex method finds those directly, where a path may wander for exponentially long.
+    var tableau = Tableau.for_minimax(@leader.lines)
+    _ = tableau.maximize()
+    tableau.minimax_weights(@leader.lines)
+  } else {
+    paired_weights(@leader.lines, @follower.lines)
+  }
+
   @row_first(
-    mixture_of(@leader.size, @leader.kept, leading.weights),
-    mixture_of(@follower.size, @follower.kept, following.weights),
+    mixture_of(@leader.size, @leader.kept, leading),
+    mixture_of(@follower.size, @follower.kept, following),
   )
 }
 

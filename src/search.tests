@@ -2,12 +2,12 @@ import random
 import ./dominance { reduce }
 import ./examples { game_of, mix, rock_paper_scissors }
 
-test "the path ends at a game's only equilibrium" {
+test "the start finds a game's only equilibrium" {
   game = rock_paper_scissors()
   expect Search(game, reduce(game)).any_equilibrium() == (Mixture.even(3), Mixture.even(3))
 }
 
-test "the path leaves out a removed choice, and either player may lead" {
+test "the start leaves out a removed choice, and either player may lead" {
   game = game_of([[(-9, 0), (-9, 0)], [(3, 0), (0, 1)], [(1, 0), (1, 0)], [(0, 2), (3, 0)]])
   expect Search(game, reduce(game)).any_equilibrium() == (mix("0 2/3 0 1/3"), mix("1/2 1/2"))
 }
@@ -22,12 +22,43 @@ test "the path ends at an equilibrium that the steps reach, whatever the ties" (
       (payoff, if rng.below(4) == 0 { rng.below(values) } else { values - 1 - payoff })
     })))
 
-    var search = Search(game, reduce(game)), reached = List<(Mixture, Mixture)>()
-    end = search.any_equilibrium()
-    while not search.is_finished() {
-      if search.step() is some(pair) { reached.push(pair) }
-    }
-
-    expect reached.has(end)
+    expect_steps_reach_the_start(game)
   }
+}
+
+test "the steps reach the safest mixtures of a constant-sum game, whatever the ties" (seed: Int) {
+  var rng = random.new(seed)
+  for values in [1, 2, 3, 5, 100] {
+    (rows, columns) = (rng.between(1, 6), rng.between(1, 6))
+    total = Fraction(rng.between(-9, 9), rng.between(1, 5))
+    cells = List.filled_by(rows, _ => {
+      denominator = rng.between(1, 3)
+      List.filled_by(columns, _ => {
+        payoff = Fraction(rng.below(values), denominator)
+        (payoff, total.sub(payoff))
+      })
+    })
+
+    game = Game(List.filled_by(rows, i => "{i}"), List.filled_by(columns, j => "{j}"), cells)
+    expect Search(game, reduce(game)).is_constant_sum
+    expect_steps_reach_the_start(game)
+  }
+}
+
+fn expect_steps_reach_the_start(game: Game) {
+  var search = Search(game, reduce(game)), reached = List<(Mixture, Mixture)>()
+  start = search.any_equilibrium()
+  while not search.is_finished() {
+    if search.step() is some(pair) { reached.push(pair) }
+  }
+
+  expect reached.has(start)
+}
+
+test "one cell with another total spoils a constant sum, unless its choice was removed" {
+  spoiled = game_of([[(1, 0), (0, 1)], [(0, 1), (1, -1)]])
+  expect not Search(spoiled, reduce(spoiled)).is_constant_sum
+
+  reduced = game_of([[(-5, 0), (-5, 0)], [(1, 0), (0, 1)], [(0, 1), (1, 0)]])
+  expect Search(reduced, reduce(reduced)).is_constant_sum
 }

@@ -8,7 +8,7 @@ import ./fraction { Fraction }
 import ./lines { Line }
 import ./whole { Whole, cross_over, cross_sign }
 
-part corners, pairing
+part corners, minimax, pairing
 
 // One corner of the region. The variables are numbered with the weights first, and then each line's
 // slack, which is how far it is below its limit. The `nonbasic` ones are 0 at this corner. Equation
@@ -66,7 +66,7 @@ pub fn Tableau.goal_value(self) -> Fraction {
 
 // Returns numbers in proportion to how fast the goal would rise with each line's limit. Where the
 // goal is largest, none is negative.
-pub fn Tableau.prices(self) -> List<Whole> {
+fn Tableau.prices(self) -> List<Whole> {
   first_slack = @nonbasic.size
   var prices = List.filled(@basic.size, Whole.small(0))
   for column, variable in @nonbasic {

@@ -55,6 +55,12 @@ pub fn Whole.add(self, other: Whole) -> Whole {
   Whole(@to_integer().add(other.to_integer()))
 }
 
+pub fn Whole.mul(self, other: Whole) -> Whole {
+  claim result.value() == @value() * other.value()
+
+  Whole(product(self, other))
+}
+
 pub fn Whole.is_below(self, other: Whole) -> Bool {
   claim result == (@value() < other.value())
 

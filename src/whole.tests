@@ -9,6 +9,7 @@ test "the shortcuts agree with big integers at the edges of an Int" {
   expect cross_sign(Whole(a), Whole(b), Whole(c), Whole(d)) == cross.sign()
   expect cross_over(Whole(a), Whole(b), Whole(c), Whole(d), :small(-1)).to_integer() == cross.neg()
   expect Whole(a).add(Whole(b)).to_integer() == a.add(b)
+  expect Whole(a).mul(Whole(b)).to_integer() == a.mul(b)
   expect Whole(a).neg().to_integer() == a.neg()
 }
 
