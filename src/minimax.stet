@@ -21,3 +21,30 @@ pub fn Tableau.minimax_weights(self, lines: [Line]) -> (List<Whole>, List<Whole>
   prices = @prices()
   (List.filled_by(lines.size, at => prices[at].mul(lines[at].limit)), @corner().weights)
 }
+
+// The same as `climb`, but along the edge that raises the goal most, or the steepest in a tie. That
+// takes more choosing, and often far fewer moves.
+pub fn Tableau.climb_most(edit self) -> Bool {
+  var column = @steepest_column() else return false
+  var row = @limiting_row(column)
+  for other in 0..@nonbasic.size {
+    if @raises_goal_more(other, row, column) { (row, column) = (@limiting_row(other), other) }
+  }
+
+  @pivot(row, column)
+  true
+}
+
+// Whether a column's edge would raise the goal more than the pivot at `best_row` and `best_column`.
+// An edge raises it by its slope times its length, and each row that it lowers limits that length.
+fn Tableau.raises_goal_more(self, column: Int, best_row: Int, best_column: Int) -> Bool {
+  if @goal()[column].sign() >= 0 { return false }
+
+  // The edge has to be longer than the ratio of these two.
+  above = @goal()[best_column].neg().mul(@value(best_row))
+  below = @goal()[column].neg().mul(@equations[best_row][best_column])
+  every row in 0..@basic.size {
+    rate = @equations[row][column]
+    rate.sign() <= 0 or cross_sign(@value(row), below, above, rate) > 0
+  }
+}

@@ -103,7 +103,7 @@ pub fn Search.any_equilibrium(self) -> (Mixture, Mixture) {
     // What one player gains the other loses, so their safest mixtures are in equilibrium. The
     // simplex method finds those directly, where a path may wander for exponentially long.
     var tableau = Tableau.for_minimax(@leader.lines)
-    _ = tableau.maximize()
+    while tableau.climb_most() {}
     tableau.minimax_weights(@leader.lines)
   } else {
     paired_weights(@leader.lines, @follower.lines)

@@ -1,3 +1,4 @@
+import random
 import ./mixture { in_proportion }
 
 fn wholes(numbers: [Int]) -> List<Whole> { numbers.map(number => Whole.small(number)) }
@@ -55,4 +56,31 @@ test "a region that's shaped like a cube has all of a cube's corners" {
   lines = List.filled_by(8, i => List.filled_by(8, j => 1 + Int(i == j)))
   corners = best_corners(lines, List.filled(8, 0))
   expect corners.size == 256 and Set.of(corners).size == 256
+}
+
+test "climbing by the most takes a long edge over a steep one" {
+  var tableau = tableau_of([[10, 1]], [5, 1])
+  expect tableau.climb_most() and tableau.goal_value() == Fraction(1)
+  expect not tableau.climb_most()
+}
+
+test "climbing by the most gains as much as any edge would, and ends at the top" (seed: Int) {
+  var rng = random.new(seed)
+  (height, width, values) = (rng.between(1, 6), rng.between(1, 6), each(2, 100))
+  lines = List.filled_by(height, _ => List.filled_by(width, _ => rng.between(1, values)))
+  goal = List.filled_by(width, _ => rng.between(-1, values))
+  var tableau = tableau_of(lines, goal)
+  loop {
+    neighbors = List.filled_by(width, column => {
+      var neighbor = copy tableau
+      neighbor.pivot(neighbor.limiting_row(column), column)
+      neighbor.goal_value()
+    })
+
+    has_climbed = tableau.climb_most()
+    expect neighbors.all(value => value.compare(tableau.goal_value()) <= 0)
+    if not has_climbed { break }
+  }
+
+  expect tableau.goal_value() == maximum(lines, goal)
 }

@@ -60,6 +60,9 @@ for kind in circle alternating duel distance bidding tournament drawn; do
   done
 done
 
+# The steepest edges go the long way round this table, in 290 million units.
+under 80 "start_contest(:distance, 101, :rising)"
+
 # Rounding takes little more work for the most turns, and grows about in proportion to the choices.
 at_most 2 "round_random(1_000, Int.max_value())" "round_random(1_000, 100)"
 at_most 13 "round_random(100_000, 1_000_000)" "round_random(10_000, 1_000_000)"
