@@ -47,6 +47,17 @@ test "so they do in the other usual order, when a win pays 2 and a draw 1" {
     == [all_even(49, Fraction(1))]
 }
 
+test "49 gestures start when a win pays 3 and a draw 1, though the totals differ" {
+  expect findings_of(solve_within(gestures(49, :circle, [3, 1, 0]), 0)).so_far.size == 1
+}
+
+test "with 7 such gestures, making each equally often is the only equilibrium" {
+  var attempt = solve_within(gestures(7, :circle, [3, 1, 0]), 0)
+  attempt.resume(1_000_000)
+  expect attempt.outcome() is :finished(solution)
+    and solution.equilibria == :complete([all_even(7, Fraction(10, 7))])
+}
+
 // What the row player gets from firing at time i / n against j / n, times n².
 pub fn duel_payoff(n: Size, i: Int, j: Int) -> Int { (i - j) * n + (j - i).sign() * i * j }
 
