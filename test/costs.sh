@@ -63,6 +63,16 @@ done
 # The steepest edges go the long way round this table, in 290 million units.
 under 80 "start_contest(:distance, 101, :rising)"
 
+# Whatever the payoffs, a tidy order of the choices isn't far slower to start than a shuffled one.
+for seed in 1 2 3; do
+  for listing in circle alternating; do
+    for order in rising falling; do
+      at_most 10 "start_gestures(31, :$listing, :$order, $seed)" \
+        "start_gestures(31, :$listing, :shuffled, $seed)"
+    done
+  done
+done
+
 # Rounding takes little more work for the most turns, and grows about in proportion to the choices.
 at_most 2 "round_random(1_000, Int.max_value())" "round_random(1_000, 100)"
 at_most 13 "round_random(100_000, 1_000_000)" "round_random(10_000, 1_000_000)"

@@ -124,6 +124,24 @@ fn contest(kind: Contest, size: Size, order: Order) -> Game {
   Game(names(size), names(size), cells) catch error { panic("{error}") }
 }
 
+// Does the start of rock, paper, scissors, in which each player's payoffs are drawn separately.
+pub fn start_gestures(count: Size, listing: Listing, order: Order, seed: Int) {
+  var rng = random.new(seed)
+  (row_pays, column_pays) = (gesture_payoffs(edit rng), gesture_payoffs(edit rng))
+  gestures = positions(count, order, edit rng)
+  game = game_by(count, count, (i, j) => {
+    lead = listing.lead(count, gestures[i], gestures[j])
+    (row_pays[1 - lead], column_pays[1 + lead])
+  })
+
+  _ = solve_within(game, 0)
+}
+
+fn gesture_payoffs(edit rng: random.Rng) -> [Int; 3] {
+  win = rng.between(3, 9)
+  [win, rng.between(1, win - 1), 0]
+}
+
 // Rounds a mixture whose probabilities are drawn at random.
 pub fn round_random(size: Size, turns: Int) {
   var rng = random.new(1)
