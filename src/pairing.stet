@@ -7,21 +7,75 @@
 // to 0. The lexicographic rule leaves it just one way on, so it can't come back, and has to end.
 part of tableau
 
+// The path depends on the order of the choices, and an order with a pattern can make it
+// exponentially longer than most others do. So a long path gets a rival, through the choices
+// shuffled. The rival moves once for this many of the path's, so it adds little where it loses.
+const moves_per_rival_move = 4
+
 // Takes each player's lines, and returns each one's weights in an extreme equilibrium.
 pub fn paired_weights(first_lines: [Line], second_lines: [Line]) -> (List<Whole>, List<Whole>) {
-  var first = Tableau.without_goal(second_lines), second = Tableau.without_goal(first_lines)
+  var first_order = List.filled_by(first_lines.size, choice => choice)
+  var second_order = List.filled_by(second_lines.size, choice => choice)
+  var path = Trail(first_lines, first_order, second_lines, second_order)
+  if path.ends_within(first_lines.size + second_lines.size) { return path.weights() }
 
-  // Only this weight and its partner may both be above 0, so the path ends when either falls.
-  start = 0
-  var rising = start
+  // The seed is fixed, so that a game always gets the same answer.
+  var rng = random.new(0)
+  rng.shuffle(edit first_order)
+  rng.shuffle(edit second_order)
+  var rival = Trail(first_lines, first_order, second_lines, second_order)
   loop {
-    fallen = first.raise(rising)
-    if fallen == start { break }
-    rising = second.partner(second.raise(first.partner(fallen)))
-    if rising == start { break }
+    if path.ends_within(moves_per_rival_move) { return path.weights() }
+    if rival.ends_within(1) { return rival.weights() }
+  }
+}
+
+// A path that's being followed. Each player's Tableau has their choices in the given order.
+type Trail {
+  first: Tableau,
+  first_order: List<Int>,
+  second: Tableau,
+  second_order: List<Int>,
+  rising: Int = starting_weight,  // The next move raises this one of the first's variables.
+}
+
+// Only this weight and its partner may both be above 0, so the path ends when either falls.
+const starting_weight = 0
+
+fn Trail.new(
+  first_lines: [Line],
+  first_order: [Int],
+  second_lines: [Line],
+  second_order: [Int],
+) -> Trail {
+  Trail {
+    first: Tableau.without_goal(second_order.map(at => second_lines[at].pick(first_order))),
+    first_order,
+    second: Tableau.without_goal(first_order.map(at => first_lines[at].pick(second_order))),
+    second_order,
+  }
+}
+
+// Makes up to this many moves, each of which is a pivot for each player.
+fn Trail.ends_within(edit self, moves: Int) -> Bool {
+  for _ in 0..moves {
+    fallen = @first.raise(@rising)
+    if fallen == starting_weight { return true }
+    @rising = @second.partner(@second.raise(@first.partner(fallen)))
+    if @rising == starting_weight { return true }
   }
 
-  (first.corner().weights, second.corner().weights)
+  false
+}
+
+fn Trail.weights(self) -> (List<Whole>, List<Whole>) {
+  (@first.weights_by_choice(@first_order), @second.weights_by_choice(@second_order))
+}
+
+fn Tableau.weights_by_choice(self, order: [Int]) -> List<Whole> {
+  var weights = List.filled(order.size, Whole.small(0))
+  for at, weight in @corner().weights { weights[order[at]] = weight }
+  weights
 }
 
 // Raises a nonbasic variable until another falls to 0, and returns that one.

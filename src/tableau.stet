@@ -4,6 +4,7 @@
 // If the lines are one player's payoffs, a point of the region is one of the opponent's mixtures,
 // scaled. A line is *tight*, which means that it reaches its limit, only if it's a best reply to
 // that mixture.
+import random
 import ./fraction { Fraction }
 import ./lines { Line }
 import ./whole { Whole, cross_over, cross_sign }

@@ -1,10 +1,13 @@
-import random
-import ./mixture { in_proportion }
+import ./mixture { Mixture, in_proportion }
 
 fn wholes(numbers: [Int]) -> List<Whole> { numbers.map(number => Whole.small(number)) }
 
+fn whole_lines(lines: [List<Int>]) -> List<Line> {
+  lines.map(line => Line { amounts: wholes(line), limit: :small(1) })
+}
+
 fn tableau_of(lines: [List<Int>], goal: [Int]) -> Tableau {
-  Tableau(lines.map(line => Line { amounts: wholes(line), limit: :small(1) }), wholes(goal))
+  Tableau(whole_lines(lines), wholes(goal))
 }
 
 fn maximum(lines: [List<Int>], goal: [Int]) -> Fraction {
@@ -20,8 +23,7 @@ test "lines that meet at one corner don't stop the climb" {
   expect maximum([[3, 1], [2, 2], [1, 3], [2, 2], [3, 1]], [1, 1]) == Fraction(1, 2)
 }
 
-// Each corner is shown as its weights' shares, and then its tight lines.
-fn best_corners(lines: [List<Int>], goal: [Int]) -> List<Text> {
+fn corners_of(lines: [List<Int>], goal: [Int]) -> List<Corner> {
   var tableau = tableau_of(lines, goal)
   _ = tableau.maximize()
   var walk = tableau.best_corners(), corners = List<Corner>()
@@ -29,9 +31,16 @@ fn best_corners(lines: [List<Int>], goal: [Int]) -> List<Text> {
     if walk.step() is some(corner) { corners.push(corner) }
   }
 
-  shown = corners.map(corner => {
+  corners
+}
+
+fn shares(weights: [Whole]) -> Mixture { in_proportion(weights.map(weight => weight.to_integer())) }
+
+// Each corner is shown as its weights' shares, and then its tight lines.
+fn best_corners(lines: [List<Int>], goal: [Int]) -> List<Text> {
+  shown = corners_of(lines, goal).map(corner => {
     if corner.tight_lines.is_empty() { return "origin" }
-    "{in_proportion(corner.weights.map(weight => weight.to_integer()))} {corner.tight_lines}"
+    "{shares(corner.weights)} {corner.tight_lines}"
   })
 
   shown.sorted()
@@ -83,4 +92,29 @@ test "climbing by the most gains as much as any edge would, and ends at the top"
   }
 
   expect tableau.goal_value() == maximum(lines, goal)
+}
+
+test "in any order of the choices, a path ends at two corners that are in equilibrium" (seed: Int) {
+  var rng = random.new(seed)
+  (height, width, values) = (rng.between(1, 6), rng.between(1, 6), each(2, 3, 100))
+  first = List.filled_by(height, _ => List.filled_by(width, _ => rng.between(1, values)))
+  second = List.filled_by(width, _ => List.filled_by(height, _ => rng.between(1, values)))
+  var first_order = List.filled_by(height, at => at), second_order = List.filled_by(width, at => at)
+  rng.shuffle(edit first_order)
+  rng.shuffle(edit second_order)
+
+  var path = Trail(whole_lines(first), first_order, whole_lines(second), second_order)
+  expect path.ends_within(1_000)
+  (first_weights, second_weights) = path.weights()
+  expect is_corner_with_replies(second, first_weights, second_weights)
+  expect is_corner_with_replies(first, second_weights, first_weights)
+}
+
+// Whether the weights are a corner of the lines' region, where each reply that's in use is tight.
+fn is_corner_with_replies(lines: [List<Int>], weights: [Whole], replies: [Whole]) -> Bool {
+  corners_of(lines, List.filled(weights.size, 0)).any(corner => {
+    not corner.tight_lines.is_empty()
+      and shares(corner.weights) == shares(weights)
+      and every line, reply in replies { reply.is_zero() or corner.tight_lines.has(line) }
+  })
 }
