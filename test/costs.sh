@@ -1,5 +1,6 @@
 #!/bin/sh
-# Checks how the work grows with the input. Stet counts the work, so the machine makes no difference.
+# Checks how the work and the memory grow with the input. Stet counts both, so the machine makes no
+# difference.
 set -eu
 status=0
 
@@ -22,6 +23,20 @@ under() {
   units=$(work "$2")
   if [ "$units" -gt $(($1 * 1000000)) ]; then
     echo "$2 takes over $1 million units of work: $units"
+    status=1
+  fi
+}
+
+heap() {
+  stet eval tests/costs.tests --cost "$1" | sed -n 's/^ *cost: .* and \([0-9]*\) bytes of heap.*/\1/p' | grep .
+}
+
+# Usage: heap_at_most TIMES CALL OTHER_CALL
+heap_at_most() {
+  first=$(heap "$2")
+  second=$(heap "$3")
+  if [ "$first" -gt $(($1 * second)) ]; then
+    echo "$2 takes over $1 times the memory of $3: $first against $second"
     status=1
   fi
 }
@@ -70,6 +85,13 @@ for seed in 1 2 3; do
       at_most 10 "start_gestures(31, :$listing, :$order, $seed)" \
         "start_gestures(31, :$listing, :shuffled, $seed)"
     done
+  done
+done
+
+# When one player has few choices, the memory grows about in proportion to the other's.
+for few in 2 3; do
+  for rest in '1, :column, :rising' '1, :row, :falling' '1, :column, :shuffled' '2, :row, :shuffled'; do
+    heap_at_most 5 "solve_narrow($few, 240, $rest)" "solve_narrow($few, 60, $rest)"
   done
 done
 

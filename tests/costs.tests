@@ -1,5 +1,7 @@
-// The calls whose work test/costs.sh compares.
-import equilibria { Fraction, Game, Mixture, exposure_of, round_to_turns, solve, solve_within }
+// The calls whose work and memory test/costs.sh compares.
+import equilibria {
+  Fraction, Game, Mixture, Player, exposure_of, round_to_turns, solve, solve_within,
+}
 import random
 import /src/dominance { reduce }
 import ./larger_games { game_by, names }
@@ -140,6 +142,28 @@ pub fn start_gestures(count: Size, listing: Listing, order: Order, seed: Int) {
 fn gesture_payoffs(edit rng: random.Rng) -> [Int; 3] {
   win = rng.between(3, 9)
   [win, rng.between(1, win - 1), 0]
+}
+
+// One player picks one of a few outcomes. The other has many drawn forecasts of their chances, each
+// listed `copies` times, and pays the squared error. So none is outclassed, and the list is short.
+pub fn solve_narrow(few: Size, many: Size, copies: Size, forecaster: Player, order: Order) {
+  var rng = random.new(1)
+  forecasts = List.filled_by(many, _ => chances(few, edit rng)).sorted()
+  errors = positions(many * copies, order, edit rng).map(at => List.filled_by(few, outcome => {
+    forecast = forecasts[at / copies]
+    forecast.sum(chance => chance.pow(2)) + 100_000 * (100_000 - 2 * forecast[outcome])
+  }))
+
+  _ = solve(match forecaster {
+    :row => game_by(errors.size, few, (i, j) => zero_sum(-errors[i][j]))
+    :column => game_by(few, errors.size, (i, j) => zero_sum(errors[j][i]))
+  })
+}
+
+// Draws chances that add up to 100,000.
+fn chances(count: Size, edit rng: random.Rng) -> List<Int> {
+  cuts = (List.filled_by(count - 1, _ => rng.below(100_000)) + [0, 100_000]).sorted()
+  List.filled_by(count, at => cuts[at + 1] - cuts[at])
 }
 
 // Rounds a mixture whose probabilities are drawn at random.
