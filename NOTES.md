@@ -23,6 +23,7 @@ None.
 - Equilibria that use fewer choices come first, and then those whose choices come earlier, the row player's before the column player's. Those that use just the same choices come in the order in which the search reaches them. A stopped list is the finished one with some left out, in the same order.
 - If a game has no pure equilibrium, the mixed one that a limit of 0 lists may be any of the finished list's, and needn't be its first.
 - If the two payoffs add up to the same total in every cell, the start takes about as long as removing choices and measuring both players' exposure.
+- When one player has few choices, memory grows about in proportion to the other's, apart from what a long list or many ties need.
 - A negative limit is refused when continuing too, even if the search has finished, and the refusal changes nothing.
 - Any mixture can be rounded to 1 turn or more, and fewer are refused. The counts add up to the turns, and each rounded probability is its count over the turns. Each count is its exact share rounded to the nearest, with a half going up, whenever those add up. Where they don't, each share is rounded down and the spare turns go to the largest remainders, and a tie favors the earlier choice.
 - The players take turns to remove choices, starting with the row player. The choice that's named as better may itself be removed later.

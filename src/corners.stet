@@ -12,15 +12,21 @@ pub data Corner {
 
 // A walk that can be put aside after any step.
 pub type Corners {
-  path: List<Visit>,  // This leads from the starting corner to the one that the walk is at.
+  tableau: Tableau,       // This is the corner that the walk is at.
+  path: List<Visit>,      // This leads there from the starting corner.
+  saved: Deque<Tableau>,  // These are the corners just before it on the path, if any are kept.
   // The other columns' variables stay at 0, since raising one would lower the caller's goal.
   free_columns: List<Int>,
   // Where more lines meet than a corner needs, several tableaus may stand for that one corner.
   seen_ties: Set<List<Int>>,
 }
 
+// A path can have a corner for each line, so keeping all their Tableaus would take the square of
+// the memory. The last few are kept, since most returns are short, and pivoting back is slower.
+const most_saved = 8
+
 type Visit {
-  tableau: Tableau,
+  way_back: (Int, Int)?,  // This pivot's row and column led here, and the same pivot leads back.
   is_reported: Bool = false,
   untried: Size,  // This many of the free columns' edges are left to try, from the last one back.
 }
@@ -40,8 +46,8 @@ pub fn Tableau.best_corners(take self) -> Corners {
     }
   }
 
-  start = Visit { tableau: self, untried: free_columns.size }
-  Corners { path: [start], free_columns, seen_ties: Set() }
+  start = Visit { way_back: none, untried: free_columns.size }
+  Corners { tableau: self, path: [start], saved: Deque(), free_columns, seen_ties: Set() }
 }
 
 pub fn Corners.is_finished(self) -> Bool { @path.is_empty() }
@@ -54,31 +60,41 @@ pub fn Corners.step(edit self) -> Corner? {
   edit visit = @path[@path.size - 1]
   if not visit.is_reported {
     visit.is_reported = true
-    if visit.tableau.is_tied() {
-      variables = visit.tableau.positive_variables()
+    if @tableau.is_tied() {
+      variables = @tableau.telling_variables()
       if @seen_ties.has(variables) { return none }
       @seen_ties.add(variables)
     }
 
-    return visit.tableau.corner()
+    return @tableau.corner()
   }
 
   if visit.untried == 0 {
-    _ = @path.pop()
+    @go_back()
     return none
   }
 
   visit.untried -= 1
-  if visit.tableau.child(@free_columns[visit.untried], @free_columns) is some(child) {
-    @path.push(Visit { tableau: child, untried: @free_columns.size })
-  }
-
+  column = @free_columns[visit.untried]
+  if @tableau.row_to_child(column, @free_columns) is some(row) { @go_on(row, column) }
   none
 }
 
-// Returns the neighbor along a column's edge, if its downhill step leads back here. That step
-// raises the lowest-numbered variable that would reduce the height.
-fn Tableau.child(self, column: Int, free_columns: [Int]) -> Tableau? {
+fn Corners.go_on(edit self, row: Int, column: Int) {
+  if @saved.size == most_saved { @saved.pop_front() }
+  @saved.push_back(@tableau)
+  @tableau.pivot(row, column)
+  @path.push(Visit { way_back: (row, column), untried: @free_columns.size })
+}
+
+fn Corners.go_back(edit self) {
+  (row, column) = @path.pop()?.way_back else return
+  if @saved.pop_back() is some(tableau) { @tableau = tableau } else { @tableau.pivot(row, column) }
+}
+
+// Returns the row that ends a column's edge, if the downhill step from that neighbor leads back
+// here. That step raises the lowest-numbered variable that would reduce the height.
+fn Tableau.row_to_child(self, column: Int, free_columns: [Int]) -> Int? {
   if @goal()[column].sign() >= 0 { return none }
   row = @limiting_row(column)
   for other in free_columns {
@@ -88,9 +104,7 @@ fn Tableau.child(self, column: Int, free_columns: [Int]) -> Tableau? {
     if @determinant_sign(@basic.size, row, other, column) > 0 { return none }
   }
 
-  var child = self
-  child.pivot(row, column)
-  child
+  row
 }
 
 // Returns a basic variable's value, times the divisor.
@@ -100,11 +114,13 @@ fn Tableau.is_tied(self) -> Bool {
   any row in 0..@basic.size { @value(row).is_zero() }
 }
 
-// No two corners have the same ones.
-fn Tableau.positive_variables(self) -> List<Int> {
-  var variables = List<Int>()
+// Returns the weights that aren't 0 and the slacks that are. No two corners have the same ones, and
+// but for ties they're few, however long the table's other side is.
+fn Tableau.telling_variables(self) -> List<Int> {
+  first_slack = @nonbasic.size
+  var variables = @nonbasic.filter(variable => variable >= first_slack)
   for row, variable in @basic {
-    if not @value(row).is_zero() { variables.push(variable) }
+    if @value(row).is_zero() == (variable >= first_slack) { variables.push(variable) }
   }
 
   variables.sorted()

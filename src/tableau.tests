@@ -67,6 +67,30 @@ test "a region that's shaped like a cube has all of a cube's corners" {
   expect corners.size == 256 and Set.of(corners).size == 256
 }
 
+test "a walk that goes farther out than it saves still has every corner, once" {
+  size = most_saved + 3
+  lines = List.filled_by(size, i => List.filled_by(size, j => 1 + Int(i == j)))
+  corners = best_corners(lines, List.filled(size, 0))
+  expect corners.size == 2.pow(size) and Set.of(corners).size == corners.size
+}
+
+test "making a pivot again undoes it exactly" (seed: Int) {
+  var rng = random.new(seed)
+  (height, width, values) = (rng.between(1, 6), rng.between(1, 6), each(2, Int.max_value()))
+  lines = List.filled_by(height, _ => List.filled_by(width, _ => rng.between(1, values)))
+  var tableau = tableau_of(lines, List.filled(width, 1))
+  for _ in 0..5 {
+    before = copy tableau
+    column = rng.below(width)
+    row = tableau.limiting_row(column)
+    tableau.pivot(row, column)
+
+    var back = copy tableau
+    back.pivot(row, column)
+    expect back == before
+  }
+}
+
 test "climbing by the most takes a long edge over a steep one" {
   var tableau = tableau_of([[10, 1]], [5, 1])
   expect tableau.climb_most() and tableau.goal_value() == Fraction(1)
