@@ -139,19 +139,34 @@ The `outcome()` is one of two cases, and its `listed()` gives the equilibria of 
 
 At 50 by 50 with whole payoffs below 100, a step averaged 1 to 5 µs in random games, and 300 µs in the slowest that we tried. So a million steps usually take a second or two. Steps get somewhat dearer as the mixtures use more choices, and with longer numbers: with win rates they took 100 µs. Expect to need many. A random 12 by 12 game finished in 76,000 steps and an 18 by 18 in 16 million, and a 25 by 25 went from 3 equilibria to 41 in 10 million.
 
-**The limit doesn't cover the start,** which removes choices and lists every pure equilibrium, or one mixed equilibrium if there's none. At 50 by 50 with whole payoffs below 100, that usually took under half a second. These can make it slow:
-- No pure equilibrium. The mixed one is found by following a path (Lemke and Howson), which can be exponentially long. Random games whose interests are partly opposed were the worst that we tried. At 50 by 50, one in 15 took over a second, and at most 2.5 s, but one at 100 by 100 hadn't ended after 150 s. A zero-sum game of that size took a second.
-- Long numbers on that path, from huge payoffs or many different denominators. Win rates at 50 by 50 took about 10 s.
-- Very many pure equilibria. If every payoff is the same, 50 by 50 took 0.1 s, but 300 by 300 took half a minute and 7 GB.
-- A long chain of removals in a very large table, as below.
+**The limit doesn't cover the start,** which removes choices and lists every pure equilibrium, or one mixed equilibrium if there's none. At 50 by 50 with whole payoffs below 100, that usually took under half a second.
+
+If the two payoffs add up to the same total in every cell, the mixed one is the players' safest mixtures. Finding it takes about as long as removing choices and measuring both players' exposure. Rock, paper, scissors with 101 gestures took 0.02 s, a silent duel with 101 times to fire 0.3 s, and a random 100 by 100 game half a second.
+
+These can still make the start slow:
+- No pure equilibrium, and totals that differ. The mixed one is found by following a path (Lemke and Howson), which can be exponentially long. A long path is raced against one through the choices shuffled, so 101 gestures that pay 3, 1 and 0 took a second. But both can be long. Random games whose interests are partly opposed took up to 0.6 s at 50 by 50, and 8 to 26 s at 100 by 100, and may take far longer. An all-pay auction with 101 bids took 9 s. A silent duel with 71 times took a minute when one player's payoffs were doubled, so give both players' payoffs in the same unit if that makes the totals equal.
+- A large mixture or long numbers, from huge payoffs or many different denominators, even if the totals are the same. A random zero-sum game of 200 by 200 took 14 s, win rates at 50 by 50 took 5 s, and a zero-sum game that pays 1/(1 + (i - j)²) took 24 s at 70 by 70.
+- Very many pure equilibria, whatever the totals. If every payoff is the same, 50 by 50 took 0.1 s, but 300 by 300 took half a minute and 7 GB.
+- A very wide table, or a long chain of removals in a very large one, as below.
 
 ## Size
 `solve` has no limit, but its time grows exponentially with the choices that are left after removal, mostly those of the player who has fewer. With random payoffs below 100, a 12 by 12 game took 0.04 s, 15 by 15 took half a second, and 18 by 18 or 19 by 19 took 20 to 40 s. Payoffs up to a million took five times as long at 15 by 15. An 8 by 300 game took 2 s. The list itself can be long too: an n by n game may have 2^n - 1 equilibria, or more. Ties make it longer, and an 8 by 50 game with payoffs of 0 and 1 had 49,000. A choice that is worse except for a tie, or that only a mixture beats, isn't removed, so auctions and price wars are usually searched in full.
 
+**A choice to walk away can fill the memory.** Giving each player one, which pays both 0 whatever the other does, took a random 7 by 39 game from 25 equilibria to 2.4 million, and `solve` from 0.02 s to over a minute and 19 GB. Use `solve_within` for such a game: a million steps listed about 22,000, in under 200 MB.
+
+**A very wide table takes little memory, but its time grows with the square of its width,** or faster. When one player has few choices, memory grows about in proportion to the other's, apart from what a long list, many ties or many denominators need. In a forecasting game, one player picks 0 or n, and the other guesses a whole number from 0 to n and pays the square of the error.
+
+| n | The start | The start, with the guesses shuffled | `solve` | `solve`'s memory |
+|-|-|-|-|-|
+| 10,000 | 0.6 s | 2 s | 15 s | 19 MB |
+| 20,000 | 3 s | 8 s | 68 s | 38 MB |
+
+With totals that differ a little, the start took 6 s and 24 s.
+
 The rest isn't exponential in practice:
 - Removing choices takes about cubic time. A 1,000 by 1,000 game that loses one choice at a time took 5 s.
-- `exposure_of` took a second at 100 by 100 with payoffs below 100, and half a minute at 200 by 200.
-- Payoffs with many different denominators make the numbers longer. With win rates out of up to 5,000 matches, solving took about a second at 14 by 14, and `exposure_of` took 2 s at 40 by 40. A `Game` stores each player's payoffs over one denominator, so tens of thousands of different ones are costly: a 300 by 300 table of i²/(1 + i² + j²) took 1.8 GB.
+- **`exposure_of` has no limit, and can take minutes.** With payoffs below 100, it took a second at 100 by 100, and half a minute at 200 by 200. Where the row player gets 1/(1 + (i - j)²), it took 20 s at 70 by 70, and 220 s at 101 by 101.
+- Payoffs with many different denominators make the numbers longer. With win rates out of up to 5,000 matches, solving took about a second at 14 by 14, and `exposure_of` took 2 s at 40 by 40. A `Game` stores each player's payoffs over one denominator, so tens of thousands of different ones are costly: a 300 by 300 table of i²/(1 + i² + j²) took 1.8 GB, and a 2 by 10,000 table with a row of 1/j took 200 MB.
 
 ## What's proved
 These hold for every call that returns, given the claims of Stet's `big` package. It's only tested that a call does return, and doesn't panic or run forever. Nothing is proved about how long it takes.
@@ -189,7 +204,9 @@ The search and the simplex method aren't proved, so their answers are checked, a
 These are only tested too:
 - A stopped list is part of the finished one, in the same order, and is the same however its limit was split up. Small random games are checked after every step.
 - A limit of 0 lists no more than the start, and finishes only if removal leaves one choice each.
-- A step is small, and resuming repeats no work, in four 50 by 50 games (test/costs.sh). The start is quick in those four, but takes minutes in some smaller games (REVIEWS.md).
+- The start and a step are quick, and resuming repeats no work, in four 50 by 50 games (test/costs.sh).
+- With equal totals, the start takes at most twice the work of removing choices and measuring both exposures, in seven kinds of table. With drawn payoffs, gestures in their usual orders take at most ten times the work of shuffled ones (test/costs.sh).
+- Memory grows in proportion to the longer side, in forecasting games with two or three outcomes (test/costs.sh), and stays under 50 MB at 2 by 3,001 (test/wide_tables.stet).
 - `exposure_of` finds a safe payoff that passes its check, in games of up to 40 by 40.
 - The order of the equilibria and of the removals, and which reason a refusal gives.
 - `describe`, `to_float`, `Fraction.parse` and printing.
