@@ -1,4 +1,4 @@
-import ./src/examples { battle_of_the_sexes, game_of, mix, rock_paper_scissors }
+import ./tests/helpers { battle_of_the_sexes, game_of, mix, rock_paper_scissors, shown }
 
 test "too much rock is exploited by paper" {
   assessment = assess(rock_paper_scissors(), mix("1/2 1/4 1/4"), Mixture.even(3))
@@ -59,12 +59,10 @@ test "where interests aren't opposed, an equilibrium's mixture may not be the sa
   expect exposure_of(battle_of_the_sexes(), :row, mix("3/5 2/5")).exploitability() == Fraction(2, 5)
 }
 
-// Shows each equilibrium as its two mixtures and its two payoffs.
+// Shows the equilibria, and then whether their list is complete.
 fn solved(game: Game) -> List<Text> {
   equilibria = solve(game).equilibria
-  lines = equilibria.listed()
-    .map(found => "{found.row} {found.column} {found.row_payoff} {found.column_payoff}")
-  lines + [if equilibria is :complete(_) { "complete" } else { "incomplete" }]
+  shown(equilibria.listed()) + [if equilibria is :complete(_) { "complete" } else { "incomplete" }]
 }
 
 expect solved(game_of([[(5, -7)]])) == ["[1] [1] 5 -7", "complete"]

@@ -1,4 +1,4 @@
-import ./examples { game_of, rock_paper_scissors }
+import /tests/helpers { game_of, rock_paper_scissors }
 
 test "one removal leads to another" {
   game = game_of([[(1, 0), (1, 2), (0, 1)], [(0, 3), (0, 1), (2, 0)]])

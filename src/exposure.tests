@@ -1,4 +1,4 @@
-import ./examples { game_of, mix }
+import /tests/helpers { game_of, mix }
 import ./game { payoffs_of }
 
 test "a safe payoff is confirmed only if both mixtures are the best there are" {

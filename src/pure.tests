@@ -1,4 +1,4 @@
-import ./examples { battle_of_the_sexes, game_of, rock_paper_scissors }
+import /tests/helpers { battle_of_the_sexes, game_of, rock_paper_scissors }
 
 expect pure_equilibria(battle_of_the_sexes()) == [(0, 0), (1, 1)]
 expect pure_equilibria(rock_paper_scissors()).is_empty()

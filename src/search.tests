@@ -1,6 +1,6 @@
 import random
 import ./dominance { reduce }
-import ./examples { game_of, mix, rock_paper_scissors }
+import /tests/helpers { game_of, game_of_fractions, mix, rock_paper_scissors }
 
 test "the start finds a game's only equilibrium" {
   game = rock_paper_scissors()
@@ -39,7 +39,7 @@ test "the steps reach the safest mixtures of a constant-sum game, whatever the t
       })
     })
 
-    game = Game(List.filled_by(rows, i => "{i}"), List.filled_by(columns, j => "{j}"), cells)
+    game = game_of_fractions(cells)
     expect Search(game, reduce(game)).is_constant_sum
     expect_steps_reach_the_start(game)
   }

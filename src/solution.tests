@@ -1,4 +1,4 @@
-import ./examples { battle_of_the_sexes, game_of, mix }
+import /tests/helpers { battle_of_the_sexes, game_of, mix }
 
 // Treats these pairs of mixtures as if they were all that the search had found.
 fn accepts(game: Game, pairs: [(Str, Str)]) -> Bool {

@@ -2,6 +2,7 @@
 // many ties.
 import equilibria { Equilibrium, Fraction, Game, Mixture, Player, exposure_of, solve }
 import random
+import ./helpers { game_of_fractions, odds_of }
 import ./model {
   Lines, Odds, dot, equilibria_in_twelfths, extreme_equilibria, lowest_terms, would_stay,
 }
@@ -11,16 +12,9 @@ data Sample { row_lines: Lines, column_lines: Lines }
 fn Sample.game(self) -> Game { @game_in(payoff => Fraction(payoff)) }
 
 fn Sample.game_in(self, convert: fn(Int) -> Fraction) -> Game {
-  rows = List.filled_by(@row_lines.size, i => "r{i}")
-  columns = List.filled_by(@column_lines.size, j => "c{j}")
-  cells = List.filled_by(
-    rows.size,
-    i => List.filled_by(
-      columns.size,
-      j => (convert(@row_lines[i][j]), convert(@column_lines[j][i])),
-    ),
-  )
-  Game(rows, columns, cells) catch error { panic("{error}") }
+  game_of_fractions(List.filled_by(@row_lines.size, i => List.filled_by(@column_lines.size, j => {
+    (convert(@row_lines[i][j]), convert(@column_lines[j][i]))
+  })))
 }
 
 fn random_sample(seed: Int, most_choices: Int) -> Sample {
@@ -55,10 +49,6 @@ fn numbered_sample(number: Int, base: Int, rows: Int, columns: Int) -> Sample {
     row_lines: List.filled_by(rows, i => copy digits[i * columns..][..columns]),
     column_lines: List.filled_by(columns, j => copy digits[rows * columns + j * rows..][..rows]),
   }
-}
-
-pub fn odds_of(mixture: Mixture) -> Odds {
-  mixture.weights.map(weight => weight.to_int() else panic("these games are small"))
 }
 
 fn pairs_of(list: [Equilibrium]) -> List<(Odds, Odds)> {

@@ -4,8 +4,7 @@ import equilibria {
 }
 import random
 import /src/dominance { reduce }
-import ./larger_games { game_by, names }
-import ./quick_starts { Listing, duel_payoff }
+import ./helpers { Listing, duel_payoff, game_by, game_of_fractions }
 
 // The order in which a player's choices are listed.
 pub type Order = rising | falling | shuffled
@@ -61,7 +60,7 @@ fn rates(size: Size, per_choice: Size, denominators: Denominators, seed: Int) ->
     (rate(i * step + j % per_choice, edit rng), rate(j * step + i % per_choice, edit rng))
   }))
 
-  Game(names(size), names(size), cells) catch error { panic("{error}") }
+  game_of_fractions(cells)
 }
 
 fn rate(offset: Int, edit rng: random.Rng) -> Fraction {
@@ -123,7 +122,7 @@ fn contest(kind: Contest, size: Size, order: Order) -> Game {
     (payoff, total.sub(payoff))
   }))
 
-  Game(names(size), names(size), cells) catch error { panic("{error}") }
+  game_of_fractions(cells)
 }
 
 // Does the start of rock, paper, scissors, in which each player's payoffs are drawn separately.

@@ -1,18 +1,7 @@
 // Games that are too large for the plain solver, but whose answers are known.
-import equilibria { Equilibrium, Fraction, Game, Mixture, exposure_of, solve }
+import equilibria { Fraction, Mixture, exposure_of, solve }
 import random
-
-pub fn game_by(rows: Size, columns: Size, cell: fn(Int, Int) -> (Int, Int)) -> Game {
-  cells = List.filled_by(rows, i => List.filled_by(columns, j => cell(i, j)))
-  Game.of_ints(names(rows), names(columns), cells) catch error { panic("{error}") }
-}
-
-pub fn names(count: Size) -> List<Text> { List.filled_by(count, at => "{at}") }
-
-pub fn complete_list(game: Game) -> List<Equilibrium> {
-  :complete(list) = solve(game).equilibria else panic("the list should be complete")
-  list
-}
+import ./helpers { complete_list, game_by, game_of_fractions }
 
 test "players who want to meet have an equilibrium for each set of places" {
   expect complete_list(game_by(10, 10, (i, j) => (Int(i == j), Int(i == j)))).size == 1_023
@@ -73,7 +62,7 @@ test "if every payoff is the same, every pairing is listed, and the list is inco
 test "payoffs that differ by far less than a float can tell are still exact" {
   tiny = Fraction.parse("0.{"0".repeat(39)}1") else panic("it's a decimal")
   (one, more) = (Fraction(1), Fraction(1).add(tiny))
-  game = Game(names(2), names(1), [[(one, one)], [(more, one)]])
+  game = game_of_fractions([[(one, one)], [(more, one)]])
   expect complete_list(game).map(found => found.row_payoff) == [more]
 }
 
@@ -117,7 +106,7 @@ test "win rates out of unlike numbers of matches are measured without running ou
     (Fraction(wins, matches), Fraction(matches - wins, matches))
   }))
 
-  game = Game(names(30), names(30), cells)
+  game = game_of_fractions(cells)
   row = exposure_of(game, :row, Mixture.even(30))
   column = exposure_of(game, :column, Mixture.even(30))
   expect row.safe_payoff.add(column.safe_payoff) == Fraction(1)

@@ -1,25 +1,7 @@
 // Simple games with no pure equilibrium, which a limit of 0 should answer at once.
 import equilibria { Equilibrium, Fraction, Game, Mixture, solve_within }
-import /src/examples { game_of }
-import ./larger_games { game_by, names }
-import ./within_a_limit { findings_of, shown }
-
-// The two usual ways to list the gestures of rock, paper, scissors.
-pub type Listing =
-  // Each beats the next half of the circle.
-  | circle
-  // The later of two wins if their positions differ by an odd number, and else the earlier does.
-  | alternating
-
-// Returns 1 if gesture i beats gesture j, 0 for a draw, and -1 if it loses.
-pub fn Listing.lead(self, count: Size, i: Int, j: Int) -> Int {
-  if i == j { return 0 }
-  wins = match self {
-    :circle => (j - i).floor_mod(count) <= count / 2
-    :alternating => (i > j) == ((i - j).abs() % 2 == 1)
-  }
-
-  if wins { 1 } else { -1 }
+import ./helpers {
+  Listing, duel_payoff, findings_of, game_by, game_of, game_of_fractions, shown, solution_of,
 }
 
 // The payoffs are for a win, a draw and a loss.
@@ -58,16 +40,13 @@ test "with 7 such gestures, making each equally often is the only equilibrium" {
     and solution.equilibria == :complete([all_even(7, Fraction(10, 7))])
 }
 
-// What the row player gets from firing at time i / n against j / n, times n².
-pub fn duel_payoff(n: Size, i: Int, j: Int) -> Int { (i - j) * n + (j - i).sign() * i * j }
-
 test "a silent duel with 101 times to fire starts with a mixture that pays 0" {
   n = 101
   cells = List.filled_by(n, i => List.filled_by(n, j => {
     (Fraction(duel_payoff(n, i, j), n * n), Fraction(-duel_payoff(n, i, j), n * n))
   }))
 
-  findings = findings_of(solve_within(Game(names(n), names(n), cells), 0))
+  findings = findings_of(solve_within(game_of_fractions(cells), 0))
   [found] = findings.so_far else panic("there should be one")
   expect findings.removed.size == 36
   expect found.row.choices_in_use().size > 1 and found.column.choices_in_use().size > 1
@@ -81,6 +60,5 @@ test "matching pennies starts with just one copy of a repeated column, and never
   expect shown(findings_of(attempt).so_far) is [first] and both.has(first)
 
   attempt.resume(1_000_000)
-  :finished(solution) = attempt.outcome() else panic("the search should have finished")
-  expect solution.equilibria is :incomplete(list) and shown(list) == both
+  expect solution_of(attempt).equilibria is :incomplete(list) and shown(list) == both
 }

@@ -2,7 +2,7 @@
 import equilibria {
   Fraction, Game, Mixture, Rounding, TooFewTurns, assess, exposure_of, round_to_turns, solve,
 }
-import /src/examples { game_of, mix }
+import ./helpers { game_of, mix }
 
 fn counts_of(mixture: Str, turns: Int) -> List<Int> { round_to_turns(mix(mixture), turns).counts }
 

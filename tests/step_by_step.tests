@@ -1,8 +1,7 @@
 // Follows small random games through every limit, and compares what's listed with `solve`'s list.
 import equilibria { Equilibrium, Game, Solution, solve, solve_within }
 import random
-import /src/examples { game_of }
-import ./larger_games { game_by }
+import ./helpers { game_by, game_of }
 
 // Most have ties. In half of them the interests are opposed, so there's often no pure equilibrium.
 fn random_game(edit rng: random.Rng, most_choices: Int) -> Game {

@@ -1,9 +1,8 @@
 // Games with equilibria that use many choices at once, where every equilibrium is known.
 import equilibria { Mixture, solve }
 import random
-import ./larger_games { complete_list, game_by }
+import ./helpers { complete_list, game_by, odds_of }
 import ./model { Lines, Odds, extreme_equilibria, lowest_terms }
-import ./against_model { odds_of }
 
 test "hiding in any of 13 places has one equilibrium, which uses them all" {
   // The seeker wins more in a later place, so both go there less often.

@@ -1,18 +1,8 @@
 // Well-known games, solved within a limit.
-import equilibria {
-  Attempt, Equilibrium, Findings, Fraction, Game, Mixture, NegativeLimit, Removal, solve,
-  solve_within,
-}
-import /src/examples { battle_of_the_sexes, game_of, rock_paper_scissors }
-import ./larger_games { game_by, names }
-
-pub fn findings_of(attempt: Attempt) -> Findings {
-  :stopped(findings) = attempt.outcome() else panic("the search should have stopped")
-  findings
-}
-
-pub fn shown(list: [Equilibrium]) -> List<Text> {
-  list.map(found => "{found.row} {found.column} {found.row_payoff} {found.column_payoff}")
+import equilibria { Equilibrium, Fraction, Mixture, NegativeLimit, Removal, solve, solve_within }
+import ./helpers {
+  battle_of_the_sexes, findings_of, game_by, game_of, game_of_fractions, rock_paper_scissors, shown,
+  solution_of,
 }
 
 fn pairings(list: [Equilibrium]) -> List<Text> {
@@ -25,7 +15,7 @@ test "Opera and Football starts with its pure equilibria, and goes on to the mix
   expect shown(findings_of(attempt).so_far) == ["[1, 0] [1, 0] 3 2", "[0, 1] [0, 1] 2 3"]
 
   attempt.resume(1_000_000)
-  :finished(solution) = attempt.outcome() else panic("the search should have finished")
+  solution = solution_of(attempt)
   expect solution.equilibria is :complete(_)
   expect shown(solution.equilibria.listed())
     == ["[1, 0] [1, 0] 3 2", "[0, 1] [0, 1] 2 3", "[3/5, 2/5] [2/5, 3/5] 6/5 6/5"]
@@ -54,7 +44,7 @@ test "the largest limit can be added to steps that were already used" {
 
 test "the prisoner's dilemma is finished with no steps" {
   attempt = solve_within(game_of([[(3, 3), (0, 5)], [(5, 0), (1, 1)]]), each(0, 100))
-  :finished(solution) = attempt.outcome() else panic("the search should have finished")
+  solution = solution_of(attempt)
   expect attempt.steps() == 0 and solution.equilibria is :complete(_)
   expect shown(solution.equilibria.listed()) == ["[0, 1] [0, 1] 1 1"]
   expect solution.removed == [
@@ -90,7 +80,7 @@ test "the traveler's dilemma has both claim the least" {
 test "an all-pay auction starts with every bid made equally often" {
   cells = List.filled_by(51, i => List.filled_by(51, j => (bid_payoff(i, j), bid_payoff(j, i))))
   (even, half) = (Mixture.even(51), Fraction(1, 2))
-  expect findings_of(solve_within(Game(names(51), names(51), cells), 0)).so_far
+  expect findings_of(solve_within(game_of_fractions(cells), 0)).so_far
     == [Equilibrium { row: even, column: even, row_payoff: half, column_payoff: half }]
 }
 
