@@ -10,6 +10,11 @@ fn tableau_of(lines: [List<Int>], goal: [Int]) -> Tableau {
   Tableau(whole_lines(lines), wholes(goal))
 }
 
+// Draws `height` lines of `width` numbers, from 1 to `most`.
+fn random_lines(height: Size, width: Size, most: Int, edit rng: random.Rng) -> List<List<Int>> {
+  List.filled_by(height, _ => List.filled_by(width, _ => rng.between(1, most)))
+}
+
 fn maximum(lines: [List<Int>], goal: [Int]) -> Fraction {
   var tableau = tableau_of(lines, goal)
   tableau.maximize()
@@ -77,7 +82,7 @@ test "a walk that goes farther out than it saves still has every corner, once" {
 test "making a pivot again undoes it exactly" (seed: Int) {
   var rng = random.new(seed)
   (height, width, values) = (rng.between(1, 6), rng.between(1, 6), each(2, Int.max_value()))
-  lines = List.filled_by(height, _ => List.filled_by(width, _ => rng.between(1, values)))
+  lines = random_lines(height, width, values, edit rng)
   var tableau = tableau_of(lines, List.filled(width, 1))
   for _ in 0..5 {
     before = copy tableau
@@ -100,7 +105,7 @@ test "climbing by the most takes a long edge over a steep one" {
 test "climbing by the most gains as much as any edge would, and ends at the top" (seed: Int) {
   var rng = random.new(seed)
   (height, width, values) = (rng.between(1, 6), rng.between(1, 6), each(2, 100))
-  lines = List.filled_by(height, _ => List.filled_by(width, _ => rng.between(1, values)))
+  lines = random_lines(height, width, values, edit rng)
   goal = List.filled_by(width, _ => rng.between(-1, values))
   var tableau = tableau_of(lines, goal)
   loop {
@@ -121,8 +126,8 @@ test "climbing by the most gains as much as any edge would, and ends at the top"
 test "in any order of the choices, a path ends at two corners that are in equilibrium" (seed: Int) {
   var rng = random.new(seed)
   (height, width, values) = (rng.between(1, 6), rng.between(1, 6), each(2, 3, 100))
-  first = List.filled_by(height, _ => List.filled_by(width, _ => rng.between(1, values)))
-  second = List.filled_by(width, _ => List.filled_by(height, _ => rng.between(1, values)))
+  first = random_lines(height, width, values, edit rng)
+  second = random_lines(width, height, values, edit rng)
   var first_order = List.filled_by(height, at => at), second_order = List.filled_by(width, at => at)
   rng.shuffle(edit first_order)
   rng.shuffle(edit second_order)
