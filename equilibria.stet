@@ -11,6 +11,7 @@ import ./src/fraction
 import ./src/game { payoffs_of }
 import ./src/mixture
 import ./src/progress { Progress, has_one_answer, is_answer }
+import ./src/reduced { ReducedGame }
 import ./src/rounding {
   closest_is_nearest, is_closest, is_near_shares, nearest_counts, round_mixture,
 }
@@ -63,9 +64,9 @@ pub fn solve(game: Game) -> Solution {
     has_one_answer(game, other, result)
   }
 
-  var progress = Progress(game)
+  var progress = Progress(game, ReducedGame(game))
   while not progress.is_finished() {
-    invariant progress.is_on_course(game) and are_the_removals(game, progress.removed)
+    invariant progress.is_on_course(game) and are_the_removals(game, progress.removed())
     invariant every found in progress.reached { is_right(found, game) }
 
     progress.step(game)

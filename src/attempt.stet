@@ -1,13 +1,12 @@
 // Solves a game within a limit on the search's steps.
 import ./dominance { are_the_removals }
 import ./game { Game }
-import ./mixture { Mixture }
-import ./payoffs { value_at }
-import ./pure { is_pure_equilibrium, pure_equilibria }
 import ./progress { Progress, is_answer }
+import ./reduced { ReducedGame }
 import ./solution {
-  Equilibrium, Findings, Solution, confirm, is_right, lists_one_twice, share_a_mixture, sum_up,
+  Equilibrium, Findings, Solution, is_right, lists_one_twice, share_a_mixture, sum_up,
 }
+import ./start { find_start, lists_every_pure_one }
 
 // A game that has been solved as far as a limit allowed.
 pub type Attempt {
@@ -19,7 +18,7 @@ pub type Attempt {
   claim every found in @start { is_right(found, @game) }
   claim every found in @progress.reached { is_right(found, @game) }
   claim lists_every_pure_one(@start, @game)
-  claim are_the_removals(@game, @progress.removed)
+  claim are_the_removals(@game, @progress.removed())
   claim @progress.is_on_course(@game)
 
 pub spec fn Attempt.is_for(self, game: Game) -> Bool { identical(@game, game) }
@@ -57,30 +56,9 @@ pub fn check_limit(limit: Int) fails NegativeLimit {
 pub fn begin(game: Game) -> Attempt {
   claim result.is_for(game) and result.steps() == 0
 
-  progress = Progress(game)
-  var start = confirm_pure(game)
-  if start.is_empty() {
-    (row, column) = progress.search.any_equilibrium()
-    start = [confirm(game, row, column)]
-  }
-
-  Attempt { game, start, progress }
-}
-
-fn confirm_pure(game: Game) -> List<Equilibrium> {
-  claim lists_every_pure_one(result, game)
-  claim every found in result { is_right(found, game) }
-
-  cells = pure_equilibria(game)
-  list = cells.map(((row, column)) => {
-    confirm(game, Mixture.only(row, game.rows.size), Mixture.only(column, game.columns.size))
-  })
-
-  prove every at, cell in cells {
-    always_makes(list[at].row, cell.0) and always_makes(list[at].column, cell.1)
-  }
-
-  list
+  reduced = ReducedGame(game)
+  start = find_start(game, reduced)
+  Attempt { game, start, progress: Progress(game, reduced) }
 }
 
 // Takes up to `limit` more steps, from where the search stopped.
@@ -132,7 +110,7 @@ pub fn Attempt.outcome(self) -> Outcome {
   reached = Set.of(@progress.reached)
   ahead = @start.filter(found => not reached.has(found))
   if not @is_finished() {
-    return :stopped(sum_up(@progress.reached + ahead, @progress.removed))
+    return :stopped(sum_up(@progress.reached + ahead, @progress.removed()))
   }
 
   if not ahead.is_empty() {
@@ -140,20 +118,4 @@ pub fn Attempt.outcome(self) -> Outcome {
   }
 
   :finished(@progress.solution(@game))
-}
-
-pub spec fn lists_every_pure_one(list: [Equilibrium], game: Game) -> Bool {
-  every row: Int {
-    every column: Int {
-      if is_pure_equilibrium(game, row, column) {
-        any found in list {
-          always_makes(found.row, row) and always_makes(found.column, column)
-        }
-      }
-    }
-  }
-}
-
-spec fn always_makes(mixture: Mixture, choice: Int) -> Bool {
-  value_at(mixture.weights, choice) == mixture.total.value()
 }

@@ -6,28 +6,15 @@
 // visits the corners for one player, the *leader*, and at each of them looks for the mixtures of
 // the *follower's* best replies that would keep the leader there.
 import big { Integer }
-import ./dominance { Reduction }
 import ./fraction { Fraction }
-import ./game { Game, payoffs_of }
-import ./lines { Line, lines_of }
-import ./mixture { Mixture, in_proportion }
-import ./payoffs { Payoffs }
-import ./tableau { Corner, Corners, Tableau, paired_weights }
+import ./lists { pick, positions }
+import ./mixture { Mixture }
+import ./reduced { ReducedGame, Side }
+import ./tableau { Corner, Corners, Tableau }
 import ./whole { Whole }
 
-// One player's part of the game, once the outclassed choices are gone.
-type Side {
-  size: Size,  // This counts the removed choices too.
-  kept: List<Int>,
-  lines: List<Line>,  // These are the kept choices' payoffs.
-}
-
-// A search that can be put aside after any step.
+// A search that can be put aside after any step. Each step is given the same game as `new` was.
 pub type Search {
-  leader: Side,
-  follower: Side,
-  is_row_leading: Bool,
-  is_constant_sum: Bool,
   corners: Corners,  // These are the leader's. They wait while there are answers to look for.
   answers: Answers? = none,
 }
@@ -44,43 +31,19 @@ type Stage =
   | walk(Corners)
   | over
 
-pub fn Search.new(game: Game, reduction: Reduction) -> Search {
-  rows = positions(reduction.kept_rows, is_kept => is_kept)
-  columns = positions(reduction.kept_columns, is_kept => is_kept)
-  var leader = Side(payoffs_of(game, :row), rows, columns)
-  var follower = Side(payoffs_of(game, :column), columns, rows)
-
-  // The player with fewer choices tends to have far fewer corners.
-  is_row_leading = rows.size <= columns.size
-  if not is_row_leading { swap(edit leader, edit follower) }
-
-  corners = Tableau.without_goal(follower.lines).best_corners()
-  is_constant_sum = has_constant_sum(game, rows, columns)
-  Search { leader, follower, is_row_leading, is_constant_sum, corners }
-}
-
-// Whether the two payoffs add up to the same total wherever these rows and columns meet.
-fn has_constant_sum(game: Game, rows: [Int], columns: [Int]) -> Bool {
-  total = scaled_total(game, rows[0], columns[0])
-  rows.all(row => columns.all(column => scaled_total(game, row, column) == total))
-}
-
-// Returns the sum of a cell's two payoffs, times both players' scales.
-fn scaled_total(game: Game, row: Int, column: Int) -> Integer {
-  first = payoffs_of(game, :row)
-  second = payoffs_of(game, :column)
-  first.amounts[row][column].mul(second.scale).add(second.amounts[column][row].mul(first.scale))
+pub fn Search.new(reduced: ReducedGame) -> Search {
+  Search { corners: Tableau.without_goal(reduced.follower.lines).best_corners() }
 }
 
 pub fn Search.is_finished(self) -> Bool { @answers is none and @corners.is_finished() }
 
 // Does a few passes' work over one Tableau, with at most one pivot. Each extreme equilibrium is
 // returned by just one step, as the row player's and the column player's mixture.
-pub fn Search.step(edit self) -> (Mixture, Mixture)? {
+pub fn Search.step(edit self, reduced: ReducedGame) -> (Mixture, Mixture)? {
   require not @is_finished()
 
   edit answers = @answers else {
-    @answers = Answers.at(try @corners.step(), @leader)
+    @answers = Answers.at(try @corners.step(), reduced.leader)
     return none
   }
 
@@ -89,34 +52,12 @@ pub fn Search.step(edit self) -> (Mixture, Mixture)? {
     return none
   }
 
-  answer = try answers.step(@leader)
-  replies = pick(@follower.kept, answers.corner.tight_lines)
-  @row_first(
-    mixture_of(@leader.size, @leader.kept, answers.corner.weights),
-    mixture_of(@follower.size, replies, answer.weights),
+  answer = try answers.step(reduced.leader)
+  replies = pick(reduced.follower.kept, answers.corner.tight_lines)
+  reduced.row_first(
+    reduced.leader.mixture_of(reduced.leader.kept, answers.corner.weights),
+    reduced.follower.mixture_of(replies, answer.weights),
   )
-}
-
-// Returns one of the equilibria that the steps will reach, without taking any.
-pub fn Search.any_equilibrium(self) -> (Mixture, Mixture) {
-  (leading, following) = if @is_constant_sum {
-    // What one player gains the other loses, so their safest mixtures are in equilibrium. The
-    // simplex method finds those directly, where a path may wander for exponentially long.
-    var tableau = Tableau.for_minimax(@leader.lines)
-    while tableau.climb_most() {}
-    tableau.minimax_weights(@leader.lines)
-  } else {
-    paired_weights(@leader.lines, @follower.lines)
-  }
-
-  @row_first(
-    mixture_of(@leader.size, @leader.kept, leading),
-    mixture_of(@follower.size, @follower.kept, following),
-  )
-}
-
-fn Search.row_first(self, take leading: Mixture, take following: Mixture) -> (Mixture, Mixture) {
-  if @is_row_leading { (leading, following) } else { (following, leading) }
 }
 
 // Returns none at the corner where no choice is in use, which isn't a mixture.
@@ -158,27 +99,4 @@ fn Answers.step(edit self, leader: Side) -> Corner? {
   }
 
   none
-}
-
-fn Side.new(payoffs: Payoffs, kept: [Int], opposing_kept: [Int]) -> Side {
-  amounts = kept.map(choice => pick(payoffs.amounts[choice], opposing_kept))
-  Side { size: payoffs.size(), kept, lines: lines_of(amounts, payoffs.scale) }
-}
-
-// Returns the mixture of `size` choices in which these have these weights, and the rest have none.
-fn mixture_of(size: Size, choices: [Int], weights: [Whole]) -> Mixture {
-  var amounts = List.filled(size, Integer.from_int(0))
-  for at, choice in choices { amounts[choice] = weights[at].to_integer() }
-  in_proportion(amounts)
-}
-
-fn pick<T: Copy>(items: [T], wanted: [Int]) -> List<T> { wanted.map(at => items[at]) }
-
-fn positions<T>(items: [T], is_wanted: fn(T) -> Bool) -> List<Int> {
-  var found = List<Int>()
-  for at, item in items {
-    if is_wanted(item) { found.push(at) }
-  }
-
-  found
 }

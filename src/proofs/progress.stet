@@ -26,7 +26,7 @@ spec fn after(steps: Int, game: Game) -> Progress? {
 }
 
 // These three call the real code. To a proof, each is none if that code doesn't return.
-fn first(game: Game) -> Progress? { Progress(game) }
+fn first(game: Game) -> Progress? { Progress(game, ReducedGame(game)) }
 
 fn next(progress: Progress, game: Game) -> Progress? {
   if progress.is_finished() { return none }
@@ -35,7 +35,9 @@ fn next(progress: Progress, game: Game) -> Progress? {
   stepped
 }
 
-fn answer_at(last: Progress, game: Game) -> Solution? { conclude(game, last.reached, last.removed) }
+fn answer_at(last: Progress, game: Game) -> Solution? {
+  conclude(game, last.reached, last.removed())
+}
 
 pub proof fn has_one_answer(game: Game, solution: Solution, other: Solution) {
   require is_answer(solution, game), is_answer(other, game)

@@ -1,15 +1,16 @@
 import random
-import ./dominance { reduce }
+import ./fraction { Fraction }
+import ./search { Search }
 import /tests/helpers { game_of, game_of_fractions, mix, rock_paper_scissors }
 
 test "the start finds a game's only equilibrium" {
   game = rock_paper_scissors()
-  expect Search(game, reduce(game)).any_equilibrium() == (Mixture.even(3), Mixture.even(3))
+  expect propose_equilibrium(game, ReducedGame(game)) == (Mixture.even(3), Mixture.even(3))
 }
 
 test "the start leaves out a removed choice, and either player may lead" {
   game = game_of([[(-9, 0), (-9, 0)], [(3, 0), (0, 1)], [(1, 0), (1, 0)], [(0, 2), (3, 0)]])
-  expect Search(game, reduce(game)).any_equilibrium() == (mix("0 2/3 0 1/3"), mix("1/2 1/2"))
+  expect propose_equilibrium(game, ReducedGame(game)) == (mix("0 2/3 0 1/3"), mix("1/2 1/2"))
 }
 
 test "the path ends at an equilibrium that the steps reach, whatever the ties" (seed: Int) {
@@ -40,25 +41,25 @@ test "the steps reach the safest mixtures of a constant-sum game, whatever the t
     })
 
     game = game_of_fractions(cells)
-    expect Search(game, reduce(game)).is_constant_sum
+    expect has_constant_sum(game, ReducedGame(game))
     expect_steps_reach_the_start(game)
   }
 }
 
 fn expect_steps_reach_the_start(game: Game) {
-  var search = Search(game, reduce(game)), reached = List<(Mixture, Mixture)>()
-  start = search.any_equilibrium()
+  reduced = ReducedGame(game)
+  var search = Search(reduced), reached = List<(Mixture, Mixture)>()
   while not search.is_finished() {
-    if search.step() is some(pair) { reached.push(pair) }
+    if search.step(reduced) is some(pair) { reached.push(pair) }
   }
 
-  expect reached.has(start)
+  expect reached.has(propose_equilibrium(game, reduced))
 }
 
 test "one cell with another total spoils a constant sum, unless its choice was removed" {
   spoiled = game_of([[(1, 0), (0, 1)], [(0, 1), (1, -1)]])
-  expect not Search(spoiled, reduce(spoiled)).is_constant_sum
+  expect not has_constant_sum(spoiled, ReducedGame(spoiled))
 
-  reduced = game_of([[(-5, 0), (-5, 0)], [(1, 0), (0, 1)], [(0, 1), (1, 0)]])
-  expect Search(reduced, reduce(reduced)).is_constant_sum
+  unspoiled = game_of([[(-5, 0), (-5, 0)], [(1, 0), (0, 1)], [(0, 1), (1, 0)]])
+  expect has_constant_sum(unspoiled, ReducedGame(unspoiled))
 }
