@@ -5,7 +5,7 @@ import ./fraction { Fraction }
 import ./lines { lines_of }
 import ./mixture { Mixture, in_proportion }
 import ./payoffs { Payoffs, average_is_at_most, value_at, weigh, weighted_sum }
-import ./tableau { Tableau }
+import ./tableau { minimax_weights }
 
 part proofs/exposure
 
@@ -63,10 +63,9 @@ fn earned_against(payoffs: Payoffs, own: Mixture, reply: Int) -> Integer {
 // Returns the player's safest mixture, and the opponent's mixture that holds the player's best
 // reply to the least.
 fn propose_minimax(payoffs: Payoffs) -> (Mixture, Mixture) {
-  lines = lines_of(payoffs.amounts, payoffs.scale)
-  var tableau = Tableau.for_minimax(lines)
-  _ = tableau.maximize()
-  (safest, holding) = tableau.minimax_weights(lines)
+  // Only the safe payoff is kept, so either rule would give the same answer. But taking the most
+  // gain, as the start does, would slow down games such as a silent duel.
+  (safest, holding) = minimax_weights(lines_of(payoffs.amounts, payoffs.scale), :steepest)
   (
     in_proportion(safest.map(weight => weight.to_integer())),
     in_proportion(holding.map(weight => weight.to_integer())),

@@ -6,25 +6,31 @@
 // their limits.
 part of tableau
 
-// Starts where every weight is 0, with the sum of the weights as the goal.
-pub fn Tableau.for_minimax(lines: [Line]) -> Tableau {
+// Which edge the simplex method takes at each corner. Both reach the same safe payoff, but where
+// several mixtures are safest they may end at different ones. Neither is always the quicker.
+pub type EdgeRule =
+  // This is quick to choose, but can go the long way round, as it does if the payoff is |i - j|.
+  | steepest
+  // This takes more choosing, and often far fewer moves. It's slower in a silent duel.
+  | most_gain
+
+// Returns the weights of the player's mixture and of the opponent's. Both come from one corner's
+// equations, so neither is a blend of others that do as well.
+pub fn minimax_weights(lines: [Line], rule: EdgeRule) -> (List<Whole>, List<Whole>) {
   require lines.size > 0
 
-  Tableau(lines, List.filled(lines[0].amounts.size, Whole.small(1)))
+  var tableau = Tableau(lines, List.filled(lines[0].amounts.size, Whole.small(1)))
+  match rule {
+    :steepest => while tableau.climb() {}
+    :most_gain => while tableau.climb_most() {}
+  }
+
+  prices = tableau.prices()
+  (List.filled_by(lines.size, at => prices[at].mul(lines[at].limit)), tableau.corner().weights)
 }
 
-// Returns the weights of the player's mixture and of the opponent's, once the goal is largest.
-// Both come from one corner's equations, so neither is a blend of others that do as well.
-pub fn Tableau.minimax_weights(self, lines: [Line]) -> (List<Whole>, List<Whole>) {
-  require @steepest_column() is none
-
-  prices = @prices()
-  (List.filled_by(lines.size, at => prices[at].mul(lines[at].limit)), @corner().weights)
-}
-
-// The same as `climb`, but along the edge that raises the goal most, or the steepest in a tie. That
-// takes more choosing, and often far fewer moves.
-pub fn Tableau.climb_most(edit self) -> Bool {
+// The same as `climb`, but along the edge that raises the goal most, or the steepest in a tie.
+fn Tableau.climb_most(edit self) -> Bool {
   var column = @steepest_column() else return false
   var row = @limiting_row(column)
   for other in 0..@nonbasic.size {

@@ -6,7 +6,7 @@ import ./payoffs { Payoffs, value_at }
 import ./pure { is_pure_equilibrium, pure_equilibria }
 import ./reduced { ReducedGame }
 import ./solution { Equilibrium, confirm, is_right }
-import ./tableau { Tableau, paired_weights }
+import ./tableau { minimax_weights, paired_weights }
 
 // Returns every pure equilibrium, or one mixed equilibrium if there's none.
 pub fn find_start(game: Game, reduced: ReducedGame) -> List<Equilibrium> {
@@ -41,10 +41,9 @@ fn propose_equilibrium(game: Game, reduced: ReducedGame) -> (Mixture, Mixture) {
   follower = reduced.follower
   (leading, following) = if has_constant_sum(game, reduced) {
     // What one player gains the other loses, so their safest mixtures are in equilibrium. The
-    // simplex method finds those directly, where a path may wander for exponentially long.
-    var tableau = Tableau.for_minimax(leader.lines)
-    while tableau.climb_most() {}
-    tableau.minimax_weights(leader.lines)
+    // simplex method finds those directly, where a path may wander for exponentially long. The
+    // steepest edges would be slower than the path on some tables, and could list other mixtures.
+    minimax_weights(leader.lines, :most_gain)
   } else {
     paired_weights(leader.lines, follower.lines)
   }

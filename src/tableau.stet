@@ -48,12 +48,6 @@ pub fn Tableau.without_goal(lines: [Line]) -> Tableau {
   Tableau(lines, List.filled(lines[0].amounts.size, Whole.small(0)))
 }
 
-// Moves to a corner where the goal is largest, and returns the goal's value there.
-pub fn Tableau.maximize(edit self) -> Fraction {
-  while @climb() {}
-  @goal_value()
-}
-
 // Moves along one edge toward a larger goal. Returns false if the goal is already largest.
 pub fn Tableau.climb(edit self) -> Bool {
   column = @steepest_column() else return false

@@ -15,10 +15,14 @@ fn random_lines(height: Size, width: Size, most: Int, edit rng: random.Rng) -> L
   List.filled_by(height, _ => List.filled_by(width, _ => rng.between(1, most)))
 }
 
-fn maximum(lines: [List<Int>], goal: [Int]) -> Fraction {
+// Returns a Tableau at a corner where the goal is largest.
+fn climbed(lines: [List<Int>], goal: [Int]) -> Tableau {
   var tableau = tableau_of(lines, goal)
-  tableau.maximize()
+  while tableau.climb() {}
+  tableau
 }
+
+fn maximum(lines: [List<Int>], goal: [Int]) -> Fraction { climbed(lines, goal).goal_value() }
 
 expect maximum([[3, 1], [1, 2]], [1, 1]) == Fraction(3, 5)
 expect maximum([[3, 1], [1, 2]], [1, 5]) == Fraction(5, 2)
@@ -29,9 +33,7 @@ test "lines that meet at one corner don't stop the climb" {
 }
 
 fn corners_of(lines: [List<Int>], goal: [Int]) -> List<Corner> {
-  var tableau = tableau_of(lines, goal)
-  _ = tableau.maximize()
-  var walk = tableau.best_corners(), corners = List<Corner>()
+  var walk = climbed(lines, goal).best_corners(), corners = List<Corner>()
   while not walk.is_finished() {
     if walk.step() is some(corner) { corners.push(corner) }
   }
