@@ -12,7 +12,7 @@ pub data Corner {
 
 // A walk that can be put aside after any step.
 pub type Corners {
-  tableau: Tableau,       // This is the corner that the walk is at.
+  tableau: Tableau,       // This is the corner that the walk is at. Its objective is the height.
   path: List<Visit>,      // This leads there from the starting corner.
   saved: Deque<Tableau>,  // These are the corners just before it on the path, if any are kept.
   // The other columns' variables stay at 0, since raising one would lower the caller's goal.
@@ -36,19 +36,24 @@ type Visit {
 pub fn Tableau.best_corners(take self) -> Corners {
   require @steepest_column() is none
 
-  // The search's height is the sum of the free variables, which is 0 only at this corner.
+  // The free variables are those that leave the goal as it is. From here on the objective is their
+  // sum, the walk's *height*, which is 0 only at this corner.
   var free_columns = List<Int>()
-  edit height = @equations[@basic.size]
+  edit objective = @equations[@objective_row()]
   for column in 0..@nonbasic.size {
-    if height[column].is_zero() {
+    if objective[column].is_zero() {
       free_columns.push(column)
-      height[column] = @divisor.neg()
+      objective[column] = @divisor.neg()
     }
   }
 
   start = Visit { way_back: none, untried: free_columns.size }
   Corners { tableau: self, path: [start], saved: Deque(), free_columns, seen_ties: Set() }
 }
+
+// Returns the height's equation. Only the free columns' entries mean anything, and one is negative
+// if its variable would raise the height.
+fn Corners.height(self) -> [Whole] { @tableau.equations[@tableau.objective_row()] }
 
 pub fn Corners.is_finished(self) -> Bool { @path.is_empty() }
 
@@ -76,7 +81,7 @@ pub fn Corners.step(edit self) -> Corner? {
 
   visit.untried -= 1
   column = @free_columns[visit.untried]
-  if @tableau.row_to_child(column, @free_columns) is some(row) { @go_on(row, column) }
+  if @row_to_child(column) is some(row) { @go_on(row, column) }
   none
 }
 
@@ -94,21 +99,18 @@ fn Corners.go_back(edit self) {
 
 // Returns the row that ends a column's edge, if the downhill step from that neighbor leads back
 // here. That step raises the lowest-numbered variable that would reduce the height.
-fn Tableau.row_to_child(self, column: Int, free_columns: [Int]) -> Int? {
-  if @goal()[column].sign() >= 0 { return none }
-  row = @limiting_row(column)
-  for other in free_columns {
-    if other == column or @nonbasic[other] > @basic[row] { continue }
+fn Corners.row_to_child(self, column: Int) -> Int? {
+  if @height()[column].sign() >= 0 { return none }
+  row = @tableau.limiting_row(column)
+  for other in @free_columns {
+    if other == column or @tableau.nonbasic[other] > @tableau.basic[row] { continue }
 
     // This is the sign that the pivot would give the height's entry in the other column.
-    if @determinant_sign(@basic.size, row, other, column) > 0 { return none }
+    if @tableau.determinant_sign(@tableau.objective_row(), row, other, column) > 0 { return none }
   }
 
   row
 }
-
-// Returns a basic variable's value, times the divisor.
-fn Tableau.value(self, row: Int) -> read Whole { @equations[row][@nonbasic.size] }
 
 fn Tableau.is_tied(self) -> Bool {
   any row in 0..@basic.size { @value(row).is_zero() }
@@ -117,25 +119,22 @@ fn Tableau.is_tied(self) -> Bool {
 // Returns the weights that aren't 0 and the slacks that are. No two corners have the same ones, and
 // but for ties they're few, however long the table's other side is.
 fn Tableau.telling_variables(self) -> List<Int> {
-  first_slack = @nonbasic.size
-  var variables = @nonbasic.filter(variable => variable >= first_slack)
+  var variables = @nonbasic.filter(variable => @is_slack(variable))
   for row, variable in @basic {
-    if @value(row).is_zero() == (variable >= first_slack) { variables.push(variable) }
+    if @value(row).is_zero() == @is_slack(variable) { variables.push(variable) }
   }
 
   variables.sorted()
 }
 
 pub fn Tableau.corner(self) -> Corner {
-  first_slack = @nonbasic.size
-  var weights = List.filled(first_slack, Whole.small(0))
-  var tight_lines =
-    @nonbasic.filter(variable => variable >= first_slack).map(slack => slack - first_slack)
+  var weights = List.filled(@weight_count(), Whole.small(0))
+  var tight_lines = @nonbasic.filter(variable => @is_slack(variable)).map(slack => @line_of(slack))
   for row, variable in @basic {
-    if variable < first_slack {
+    if not @is_slack(variable) {
       weights[variable] = @value(row)
     } else if @value(row).is_zero() {
-      tight_lines.push(variable - first_slack)
+      tight_lines.push(@line_of(variable))
     }
   }
 

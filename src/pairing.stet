@@ -61,7 +61,8 @@ fn Trail.ends_within(edit self, moves: Int) -> Bool {
   for _ in 0..moves {
     fallen = @first.raise(@rising)
     if fallen == starting_weight { return true }
-    @rising = @second.partner(@second.raise(@first.partner(fallen)))
+    fallen_in_second = @second.raise(@first.partner_in(@second, fallen))
+    @rising = @second.partner_in(@first, fallen_in_second)
     if @rising == starting_weight { return true }
   }
 
@@ -85,8 +86,7 @@ fn Tableau.raise(edit self, variable: Int) -> Int {
   @nonbasic[column]
 }
 
-// Returns the number that a variable's partner has in the other player's Tableau.
-fn Tableau.partner(self, variable: Int) -> Int {
-  first_slack = @nonbasic.size
-  if variable < first_slack { variable + @basic.size } else { variable - first_slack }
+// Returns the partner of one of this Tableau's variables, as the other player's Tableau numbers it.
+fn Tableau.partner_in(self, other: Tableau, variable: Int) -> Int {
+  if @is_slack(variable) { @line_of(variable) } else { other.slack_of(variable) }
 }

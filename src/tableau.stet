@@ -17,13 +17,32 @@ part corners, minimax, pairing
 //
 //     divisor * basic[i] + the sum of equations[i][j] * nonbasic[j] = the last of equations[i]
 //
-// The last equation has the goal in place of a basic variable.
+// The last equation has the *objective* in place of a basic variable. That's the caller's goal,
+// until a walk over the corners takes the Tableau and puts its height there.
 pub type Tableau {
   equations: List<List<Whole>>,
   divisor: Whole,
   basic: List<Int>,
   nonbasic: List<Int>,
 }
+
+// Other code reads that layout through these.
+
+fn Tableau.weight_count(self) -> Size { @nonbasic.size }
+fn Tableau.line_count(self) -> Size { @basic.size }
+
+fn Tableau.is_slack(self, variable: Int) -> Bool { variable >= @weight_count() }
+fn Tableau.slack_of(self, line: Int) -> Int { @weight_count() + line }
+fn Tableau.line_of(self, slack: Int) -> Int { slack - @weight_count() }
+
+fn Tableau.objective_row(self) -> Size { @basic.size }
+fn Tableau.value_column(self) -> Size { @nonbasic.size }
+
+// Returns the value of a row's basic variable, or of the objective, times the divisor.
+fn Tableau.value(self, row: Int) -> read Whole { @equations[row][@value_column()] }
+
+// Returns the goal's equation. A column's entry is negative if its variable would raise the goal.
+fn Tableau.goal(self) -> [Whole] { @equations[@objective_row()] }
 
 // Starts where every weight is 0. The goal is `goal · weights`.
 pub fn Tableau.new(lines: [Line], goal: [Whole]) -> Tableau {
@@ -56,22 +75,19 @@ pub fn Tableau.climb(edit self) -> Bool {
 }
 
 pub fn Tableau.goal_value(self) -> Fraction {
-  Fraction.of_big(@goal()[@nonbasic.size].to_integer(), @divisor.to_integer())
+  Fraction.of_big(@value(@objective_row()).to_integer(), @divisor.to_integer())
 }
 
 // Returns numbers in proportion to how fast the goal would rise with each line's limit. Where the
 // goal is largest, none is negative.
 fn Tableau.prices(self) -> List<Whole> {
-  first_slack = @nonbasic.size
-  var prices = List.filled(@basic.size, Whole.small(0))
+  var prices = List.filled(@line_count(), Whole.small(0))
   for column, variable in @nonbasic {
-    if variable >= first_slack { prices[variable - first_slack] = @goal()[column] }
+    if @is_slack(variable) { prices[@line_of(variable)] = @goal()[column] }
   }
 
   prices
 }
-
-fn Tableau.goal(self) -> [Whole] { @equations[@basic.size] }
 
 // Returns the column whose variable raises the goal fastest, or none if no column's does.
 fn Tableau.steepest_column(self) -> Int? {
@@ -100,18 +116,17 @@ fn Tableau.limiting_row(self, column: Int) -> Int {
 // each line than for the one before (the lexicographic rule). Without that, ties in the payoffs
 // could send a search round in circles.
 fn Tableau.limits_sooner(self, row: Int, other: Int, column: Int) -> Bool {
-  first_slack = @nonbasic.size
-  var order = @determinant_sign(row, other, @nonbasic.size, column)
+  var order = @determinant_sign(row, other, @value_column(), column)
   if order != 0 { return order < 0 }
 
   // The lowest slack in which the rows differ decides. A basic one appears only in its own row.
   var lowest = Int.max_value()
   for (variable, its_order) in [(@basic[row], 1), (@basic[other], -1)] {
-    if first_slack <= variable < lowest { (lowest, order) = (variable, its_order) }
+    if @is_slack(variable) and variable < lowest { (lowest, order) = (variable, its_order) }
   }
 
   for at, variable in @nonbasic {
-    if not (first_slack <= variable < lowest) { continue }
+    if not (@is_slack(variable) and variable < lowest) { continue }
     its_order = @determinant_sign(row, other, at, column)
     if its_order != 0 { (lowest, order) = (variable, its_order) }
   }
