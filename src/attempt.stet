@@ -4,7 +4,7 @@ import ./game { Game }
 import ./progress { Progress, is_answer }
 import ./reduced { ReducedGame }
 import ./solution {
-  Equilibrium, Findings, Solution, is_right, lists_one_twice, share_a_mixture, sum_up,
+  Equilibrium, Findings, Solution, gather_findings, is_right, lists_one_twice, share_a_mixture,
 }
 import ./start { find_start, lists_every_pure_one }
 
@@ -110,7 +110,7 @@ pub fn Attempt.outcome(self) -> Outcome {
   reached = Set.of(@progress.reached)
   ahead = @start.filter(found => not reached.has(found))
   if not @is_finished() {
-    return :stopped(sum_up(@progress.reached + ahead, @progress.removed()))
+    return :stopped(gather_findings(@progress.reached + ahead, @progress.removed()))
   }
 
   if not ahead.is_empty() {

@@ -13,16 +13,16 @@ pub data Corner {
 // A walk that can be put aside after any step.
 pub type Corners {
   tableau: Tableau,       // This is the corner that the walk is at. Its objective is the height.
-  path: List<Visit>,      // This leads there from the starting corner.
-  saved: Deque<Tableau>,  // These are the corners just before it on the path, if any are kept.
+  visits: List<Visit>,    // These lead there from the starting corner.
+  saved: Deque<Tableau>,  // These are the corners of the visits just before, if any are kept.
   // The other columns' variables stay at 0, since raising one would lower the caller's goal.
   free_columns: List<Int>,
   // Where more lines meet than a corner needs, several tableaus may stand for that one corner.
   seen_ties: Set<List<Int>>,
 }
 
-// A path can have a corner for each line, so keeping all their Tableaus would take the square of
-// the memory. The last few are kept, since most returns are short, and pivoting back is slower.
+// There can be a visit for each line, so keeping all their Tableaus would take the square of the
+// memory. The last few are kept, since most returns are short, and pivoting back is slower.
 const most_saved = 8
 
 type Visit {
@@ -48,21 +48,21 @@ pub fn Tableau.best_corners(take self) -> Corners {
   }
 
   start = Visit { way_back: none, untried: free_columns.size }
-  Corners { tableau: self, path: [start], saved: Deque(), free_columns, seen_ties: Set() }
+  Corners { tableau: self, visits: [start], saved: Deque(), free_columns, seen_ties: Set() }
 }
 
 // Returns the height's equation. Only the free columns' entries mean anything, and one is negative
 // if its variable would raise the height.
 fn Corners.height(self) -> [Whole] { @tableau.equations[@tableau.objective_row()] }
 
-pub fn Corners.is_finished(self) -> Bool { @path.is_empty() }
+pub fn Corners.is_finished(self) -> Bool { @visits.is_empty() }
 
 // Reports the corner that the walk has reached, tries one of its edges, or goes back from it. Each
 // corner is returned by just one step.
 pub fn Corners.step(edit self) -> Corner? {
   require not @is_finished()
 
-  edit visit = @path[@path.size - 1]
+  edit visit = @visits[@visits.size - 1]
   if not visit.is_reported {
     visit.is_reported = true
     if @tableau.is_tied() {
@@ -89,11 +89,11 @@ fn Corners.go_on(edit self, row: Int, column: Int) {
   if @saved.size == most_saved { @saved.pop_front() }
   @saved.push_back(@tableau)
   @tableau.pivot(row, column)
-  @path.push(Visit { way_back: (row, column), untried: @free_columns.size })
+  @visits.push(Visit { way_back: (row, column), untried: @free_columns.size })
 }
 
 fn Corners.go_back(edit self) {
-  (row, column) = @path.pop()?.way_back else return
+  (row, column) = @visits.pop()?.way_back else return
   if @saved.pop_back() is some(tableau) { @tableau = tableau } else { @tableau.pivot(row, column) }
 }
 

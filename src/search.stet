@@ -15,14 +15,14 @@ import ./whole { Whole }
 
 // A search that can be put aside after any step. Each step is given the same game as `new` was.
 pub type Search {
-  corners: Corners,  // These are the leader's. They wait while there are answers to look for.
-  answers: Answers? = none,
+  corners: Corners,  // These are the leader's. They wait while the follower's search goes on.
+  follower_search: FollowerSearch? = none,
 }
 
 // The search, at one of the leader's corners, for the extreme mixtures of its tight lines to which
 // each of the leader's choices in use is a best reply. No line is ever above its limit, so theirs
 // are all tight just where their sum is. That sum is the goal, and its limit is the target.
-type Answers { corner: Corner, goal: List<Whole>, target: Fraction, stage: Stage }
+type FollowerSearch { corner: Corner, goal: List<Whole>, target: Fraction, stage: Stage }
 
 type Stage =
   // Most sets of choices fail even without the leader's other lines, which is quicker to find out.
@@ -35,33 +35,33 @@ pub fn Search.new(reduced: ReducedGame) -> Search {
   Search { corners: Tableau.without_goal(reduced.follower.lines).best_corners() }
 }
 
-pub fn Search.is_finished(self) -> Bool { @answers is none and @corners.is_finished() }
+pub fn Search.is_finished(self) -> Bool { @follower_search is none and @corners.is_finished() }
 
 // Does a few passes' work over one Tableau, with at most one pivot. Each extreme equilibrium is
 // returned by just one step, as the row player's and the column player's mixture.
 pub fn Search.step(edit self, reduced: ReducedGame) -> (Mixture, Mixture)? {
   require not @is_finished()
 
-  edit answers = @answers else {
-    @answers = Answers.at(try @corners.step(), reduced.leader)
+  edit follower_search = @follower_search else {
+    @follower_search = FollowerSearch.at(try @corners.step(), reduced.leader)
     return none
   }
 
-  if answers.stage is :over {
-    @answers = none
+  if follower_search.stage is :over {
+    @follower_search = none
     return none
   }
 
-  answer = try answers.step(reduced.leader)
-  replies = pick(reduced.follower.kept, answers.corner.tight_lines)
+  following = try follower_search.step(reduced.leader)
+  replies = pick(reduced.follower.kept, follower_search.corner.tight_lines)
   reduced.row_first(
-    reduced.leader.mixture_of(reduced.leader.kept, answers.corner.weights),
-    reduced.follower.mixture_of(replies, answer.weights),
+    reduced.leader.mixture_of(reduced.leader.kept, follower_search.corner.weights),
+    reduced.follower.mixture_of(replies, following.weights),
   )
 }
 
 // Returns none at the corner where no choice is in use, which isn't a mixture.
-fn Answers.at(take corner: Corner, leader: Side) -> Answers? {
+fn FollowerSearch.at(take corner: Corner, leader: Side) -> FollowerSearch? {
   in_use = positions(corner.weights, weight => not weight.is_zero())
   if in_use.is_empty() { return none }
 
@@ -74,10 +74,10 @@ fn Answers.at(take corner: Corner, leader: Side) -> Answers? {
 
   target = Fraction.of_big(limit.to_integer(), Integer.from_int(1))
   trial = Tableau(lines, goal)
-  Answers { corner, goal, target, stage: :trial(trial) }
+  FollowerSearch { corner, goal, target, stage: :trial(trial) }
 }
 
-fn Answers.step(edit self, leader: Side) -> Corner? {
+fn FollowerSearch.step(edit self, leader: Side) -> Corner? {
   match edit @stage {
     :trial(tableau) => {
       if tableau.climb() { return none }

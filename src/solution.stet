@@ -73,8 +73,8 @@ pub fn conclude(
   Solution { equilibria, removed }
 }
 
-// Makes the answer from some of the extreme equilibria.
-pub fn sum_up(take so_far: List<Equilibrium>, take removed: List<Removal>) -> Findings {
+// Makes the findings of a search that stopped, from the extreme equilibria that it has so far.
+pub fn gather_findings(take so_far: List<Equilibrium>, take removed: List<Removal>) -> Findings {
   claim is_permutation(result.so_far, old so_far) and result.removed == old removed
   claim not lists_one_twice(result.so_far)
   claim result.is_known_infinite == share_a_mixture(result.so_far)

@@ -6,7 +6,7 @@ import ./payoffs { Payoffs, value_at }
 import ./pure { is_pure_equilibrium, pure_equilibria }
 import ./reduced { ReducedGame }
 import ./solution { Equilibrium, confirm, is_right }
-import ./tableau { minimax_weights, paired_weights }
+import ./tableau { lemke_howson_weights, minimax_weights }
 
 // Returns every pure equilibrium, or one mixed equilibrium if there's none.
 pub fn find_start(game: Game, reduced: ReducedGame) -> List<Equilibrium> {
@@ -45,7 +45,7 @@ fn propose_equilibrium(game: Game, reduced: ReducedGame) -> (Mixture, Mixture) {
     // steepest edges would be slower than the path on some tables, and could list other mixtures.
     minimax_weights(leader.lines, :most_gain)
   } else {
-    paired_weights(leader.lines, follower.lines)
+    lemke_howson_weights(leader.lines, follower.lines)
   }
 
   reduced.row_first(

@@ -9,7 +9,7 @@ import ./fraction { Fraction }
 import ./lines { Line }
 import ./whole { Whole, cross_over, cross_sign }
 
-part corners, minimax, pairing
+part corners, minimax, lemke_howson
 
 // One corner of the region. The variables are numbered with the weights first, and then each line's
 // slack, which is how far it is below its limit. The `nonbasic` ones are 0 at this corner. Equation

@@ -134,8 +134,9 @@ test "in any order of the choices, a path ends at two corners that are in equili
   rng.shuffle(edit first_order)
   rng.shuffle(edit second_order)
 
-  var path = Trail(whole_lines(first), first_order, whole_lines(second), second_order)
-  expect path.ends_within(1_000)
+  var path = LemkeHowsonPath(whole_lines(first), first_order, whole_lines(second), second_order)
+  path.follow(1_000)
+  expect path.has_ended
   (first_weights, second_weights) = path.weights()
   expect is_corner_with_replies(second, first_weights, second_weights)
   expect is_corner_with_replies(first, second_weights, first_weights)

@@ -67,7 +67,7 @@ fn rate(offset: Int, edit rng: random.Rng) -> Fraction {
   Fraction(rng.between(-1_000_000, 1_000_000), 1_000_000 + offset)
 }
 
-// Games that no search would finish. In the first, one mixture has billions of answers.
+// Games that no search would finish. In the first, one mixture is in billions of equilibria.
 pub type Large = indifferent | opposed | opposed_with_ties | hiding
 
 // Does the start of a 50 by 50 game, and then takes some steps, in parts of the same size.

@@ -117,7 +117,7 @@ fn deployments(troops: Int) -> List<[Int; 3]> {
   all
 }
 
-test "the limit holds where one mixture has billions of answers" {
+test "the limit holds where one mixture is in billions of equilibria" {
   game = game_by(40, 40, (i, j) => (Int(i == j), 0))
   start = findings_of(solve_within(game, 0))
   expect pairings(start.so_far) == List.filled_by(40, choice => "[{choice}] [{choice}]")

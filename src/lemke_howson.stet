@@ -13,42 +13,49 @@ part of tableau
 const moves_per_rival_move = 4
 
 // Takes each player's lines, and returns each one's weights in an extreme equilibrium.
-pub fn paired_weights(first_lines: [Line], second_lines: [Line]) -> (List<Whole>, List<Whole>) {
+pub fn lemke_howson_weights(
+  first_lines: [Line],
+  second_lines: [Line],
+) -> (List<Whole>, List<Whole>) {
   var first_order = List.filled_by(first_lines.size, choice => choice)
   var second_order = List.filled_by(second_lines.size, choice => choice)
-  var path = Trail(first_lines, first_order, second_lines, second_order)
-  if path.ends_within(first_lines.size + second_lines.size) { return path.weights() }
+  var path = LemkeHowsonPath(first_lines, first_order, second_lines, second_order)
+  path.follow(first_lines.size + second_lines.size)
+  if path.has_ended { return path.weights() }
 
   // The seed is fixed, so that a game always gets the same answer.
   var rng = random.new(0)
   rng.shuffle(edit first_order)
   rng.shuffle(edit second_order)
-  var rival = Trail(first_lines, first_order, second_lines, second_order)
+  var rival = LemkeHowsonPath(first_lines, first_order, second_lines, second_order)
   loop {
-    if path.ends_within(moves_per_rival_move) { return path.weights() }
-    if rival.ends_within(1) { return rival.weights() }
+    path.follow(moves_per_rival_move)
+    if path.has_ended { return path.weights() }
+    rival.follow(1)
+    if rival.has_ended { return rival.weights() }
   }
 }
 
 // A path that's being followed. Each player's Tableau has their choices in the given order.
-type Trail {
+type LemkeHowsonPath {
   first: Tableau,
   first_order: List<Int>,
   second: Tableau,
   second_order: List<Int>,
   rising: Int = starting_weight,  // The next move raises this one of the first's variables.
+  has_ended: Bool = false,
 }
 
 // Only this weight and its partner may both be above 0, so the path ends when either falls.
 const starting_weight = 0
 
-fn Trail.new(
+fn LemkeHowsonPath.new(
   first_lines: [Line],
   first_order: [Int],
   second_lines: [Line],
   second_order: [Int],
-) -> Trail {
-  Trail {
+) -> LemkeHowsonPath {
+  LemkeHowsonPath {
     first: Tableau.without_goal(second_order.map(at => second_lines[at].pick(first_order))),
     first_order,
     second: Tableau.without_goal(first_order.map(at => first_lines[at].pick(second_order))),
@@ -56,20 +63,28 @@ fn Trail.new(
   }
 }
 
-// Makes up to this many moves, each of which is a pivot for each player.
-fn Trail.ends_within(edit self, moves: Int) -> Bool {
+// Makes this many moves, or fewer if the path ends.
+fn LemkeHowsonPath.follow(edit self, moves: Int) {
   for _ in 0..moves {
-    fallen = @first.raise(@rising)
-    if fallen == starting_weight { return true }
-    fallen_in_second = @second.raise(@first.partner_in(@second, fallen))
-    @rising = @second.partner_in(@first, fallen_in_second)
-    if @rising == starting_weight { return true }
+    if @has_ended { return }
+    @move()
   }
-
-  false
 }
 
-fn Trail.weights(self) -> (List<Whole>, List<Whole>) {
+// Makes a pivot for each player, or just for the first if that ends the path.
+fn LemkeHowsonPath.move(edit self) {
+  fallen = @first.raise(@rising)
+  if fallen == starting_weight {
+    @has_ended = true
+    return
+  }
+
+  fallen_in_second = @second.raise(@first.partner_in(@second, fallen))
+  @rising = @second.partner_in(@first, fallen_in_second)
+  @has_ended = @rising == starting_weight
+}
+
+fn LemkeHowsonPath.weights(self) -> (List<Whole>, List<Whole>) {
   (@first.weights_by_choice(@first_order), @second.weights_by_choice(@second_order))
 }
 
