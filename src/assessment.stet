@@ -1,7 +1,7 @@
 // Measures what each player could gain by leaving a pair of mixtures.
-import big { Integer }
 import ./fraction { Fraction }
 import ./game { Game, Player, payoffs_of }
+import ./integers { find_largest }
 import ./mixture { Mixture }
 import ./payoffs { Payoffs, average_is_at_most, value_at, weighted_sum }
 
@@ -73,21 +73,6 @@ pub fn outlook(payoffs: Payoffs, own: Mixture, opposing: Mixture) -> Outlook {
   }
 
   Outlook { payoff: Fraction.of_big(expected, denominator), best_reply, gain }
-}
-
-// Returns the position of the first number that none exceeds.
-pub fn find_largest(numbers: [Integer]) -> Int {
-  require numbers.size > 0
-  claim 0 <= result < numbers.size
-  claim every number in numbers { number.value() <= numbers[result].value() }
-  claim every at in 0..result { numbers[at].value() < numbers[result].value() }
-
-  var largest = 0
-  for at, number in numbers {
-    if number.compare(numbers[largest]) > 0 { largest = at }
-  }
-
-  largest
 }
 
 // Whether neither player gains by switching to any single choice.

@@ -1,7 +1,7 @@
 // Measures how badly one mixture can do against an opponent who knows it.
 import big { Integer }
-import ./assessment { find_largest }
 import ./fraction { Fraction }
+import ./integers { find_largest }
 import ./lines { lines_of }
 import ./mixture { Mixture, in_proportion }
 import ./payoffs { Payoffs, average_is_at_most, value_at, weigh, weighted_sum }

@@ -2,6 +2,7 @@
 import big { Integer }
 import system
 import ./gcd { gcd, gcd_of, gcd_scales }
+import ./integers { divide_exactly, least_common_multiple }
 
 // A fraction in lowest terms, so `==` compares values.
 pub type Fraction { pub readonly numerator: Integer, pub readonly denominator: Integer }
@@ -160,9 +161,7 @@ pub fn common_denominator(fractions: [Fraction]) -> Integer {
   claim result.value() > 0
 
   var common = Integer.from_int(1)
-  for fraction in fractions {
-    common = common.mul(divide_exactly(fraction.denominator, gcd(common, fraction.denominator)))
-  }
+  for fraction in fractions { common = least_common_multiple(common, fraction.denominator) }
 
   common
 }
@@ -172,13 +171,4 @@ pub fn numerator_over(fraction: Fraction, denominator: Integer) -> Integer {
   claim fraction.top() * denominator.value() == result.value() * fraction.bottom()
 
   divide_exactly(fraction.numerator.mul(denominator), fraction.denominator)
-}
-
-// Divides by a number that's known to be a factor.
-pub fn divide_exactly(number: Integer, factor: Integer) -> Integer {
-  claim factor.value() != 0 and result.value() * factor.value() == number.value()
-
-  division = number.div_rem_truncated(factor) else panic("a factor is never 0")
-  if not division.remainder.is_zero() { panic("a factor leaves no remainder") }
-  division.quotient
 }

@@ -1,7 +1,8 @@
 // Turns a player's payoffs into the positive whole numbers that a Tableau works on.
 import big { Integer }
-import ./fraction { divide_exactly }
 import ./gcd { gcd }
+import ./integers { divide_exactly, least_common_multiple }
+import ./lists { pick }
 import ./whole { Whole }
 
 // One choice's payoffs, as amounts[j] / limit.
@@ -9,7 +10,7 @@ pub data Line { amounts: List<Whole>, limit: Whole }
 
 // Returns the line that has only the amounts at these positions.
 pub fn Line.pick(self, wanted: [Int]) -> Line {
-  Line { amounts: wanted.map(at => @amounts[at]), limit: @limit }
+  Line { amounts: pick(@amounts, wanted), limit: @limit }
 }
 
 // Takes payoffs of amounts[i][j] / scale, and gives them all a new unit and zero point, which
@@ -37,8 +38,7 @@ fn unit_of(amounts: [List<Integer>], scale: Integer) -> Integer {
   var unit = Integer.from_int(1)
   for line in amounts {
     if line.all(amount => amount.is_zero()) { continue }
-    factor = shared_factor(scale, line)
-    unit = unit.mul(divide_exactly(factor, gcd(unit, factor)))
+    unit = least_common_multiple(unit, shared_factor(scale, line))
   }
 
   unit

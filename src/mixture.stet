@@ -1,7 +1,8 @@
 // A player's way of choosing at random.
 import big { Integer }
-import ./fraction { Fraction, common_denominator, divide_exactly, numerator_over }
+import ./fraction { Fraction, common_denominator, numerator_over }
 import ./gcd { gcd, gcd_of, gcd_scales }
+import ./integers { divide_exactly }
 
 part proofs/mixture
 

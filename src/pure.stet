@@ -1,7 +1,7 @@
 // Finds the equilibria in which each player makes a single choice.
 import big { Integer }
-import ./assessment { find_largest }
 import ./game { Game, payoffs_of }
+import ./integers { find_largest }
 import ./payoffs { Payoffs, value_at }
 
 // Returns each row and column that are best replies to each other, in order.

@@ -1,8 +1,9 @@
 // The answer for a game, and the checks that the search's findings pass on their way into it.
-import ./assessment { find_largest, is_stable, outlook }
+import ./assessment { is_stable, outlook }
 import ./dominance { Removal }
 import ./fraction { Fraction }
 import ./game { Game, payoffs_of }
+import ./integers { find_largest }
 import ./mixture { Mixture }
 import ./payoffs { Payoffs }
 

@@ -1,7 +1,7 @@
 // Whole numbers for a Tableau's inner loop. They can be of any size, but most fit in an Int, and
 // those need no allocation.
 import big { Integer }
-import ./fraction { divide_exactly }
+import ./integers { divide_exactly }
 
 pub type Whole = small(Int) | large(Integer)
 
